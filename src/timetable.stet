@@ -10,6 +10,11 @@ pub table Plane | title: Str {
   tern          | "Tern"
 }
 
+pub data Load { pieces: Int = 0, kg: Int = 0 }
+
+// Adds one bag.
+pub fn Load.plus(self, kg: Int) -> Load { Load { pieces: @pieces + 1, kg: @kg + kg } }
+
 pub data Leg {
   flight: Int,
   plane: Plane,
@@ -19,11 +24,14 @@ pub data Leg {
   lands: Minute,
   first_stop: Island,  // where the whole flight starts
   last_stop: Island,   // and where it ends
+  limit_kg: Size = 0,  // what the passengers and fuel leave for bags
 }
 
 pub fn Leg.is_first(self) -> Bool { @from == @first_stop }
 
 pub fn Leg.is_last(self) -> Bool { @to == @last_stop }
+
+pub fn Leg.heads_east(self) -> Bool { Int(@to) > Int(@from) }
 
 const opening_hour = 7
 const closing_hour = 18
