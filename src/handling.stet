@@ -46,6 +46,12 @@ fn Bag.is_left_before(self, other: Bag) -> Bool {
 }
 
 pub fn Bag.after(self, leg: Leg, fate: Fate) -> Bag {
+  // Only being carried takes a bag to another island, and nothing changes its weight.
+  claim result.island == if fate is :carried { leg.to } else { @island }
+  claim if fate is :untouched { result == self }
+  claim if fate is :left_behind | :unloaded_early { result.spot is :shed }
+  claim result.kg == @kg
+
   match fate {
     :untouched => self
     :left_behind | :unloaded_early => if @spot is :shed {
@@ -70,8 +76,21 @@ fn Bag.spot_on_landing(self, leg: Leg) -> Spot {
 // Decides each bag's fate as a leg departs. `mistaken` has the positions of the bags that the crew
 // will unload early, if it's hasty and gets the chance.
 pub fn load(bags: [Bag], leg: Leg, crew: Crew, mistaken: [Size]) -> List<Fate> {
+  claim result.size == bags.size
+  claim every i in 0..bags.size { is_by_the_book(bags[i], leg, crew, result[i]) }
+
+  // No plane leaves overweight, and no bag is left behind by one that had room for them all.
+  claim kg_aboard(bags, result) <= leg.limit_kg
+  claim if result.has(:left_behind) { kg_offered(bags, result) > leg.limit_kg }
+  claim is_left_in_order(bags, result)
+
   var fates = List.filled_by(bags.size, i => first_fate(bags[i], leg, crew, mistaken.has(i)))
   while weigh(bags, fates).kg > leg.limit_kg {
+    invariant fates.size == bags.size
+    invariant every i in 0..bags.size { is_by_the_book(bags[i], leg, crew, fates[i]) }
+    invariant if fates.has(:left_behind) { kg_offered(bags, fates) > leg.limit_kg }
+    invariant is_left_in_order(bags, fates)
+
     fates[first_to_leave(bags, fates) else panic("an empty hold isn't overweight")] = :left_behind
   }
 
@@ -84,6 +103,12 @@ fn first_fate(bag: Bag, leg: Leg, crew: Crew, is_mistaken: Bool) -> Fate {
 }
 
 fn first_to_leave(bags: [Bag], fates: [Fate]) -> Size? {
+  require fates.size == bags.size
+  claim if result is some(at) { at < bags.size and fates[at] is :carried }
+  claim every i in 0..bags.size {
+    if fates[i] is :carried { result is some(at) and not bags[i].is_left_before(bags[at]) }
+  }
+
   var first: Size? = none
   for i, bag in bags {
     if fates[i] is not :carried { continue }
@@ -96,10 +121,60 @@ fn first_to_leave(bags: [Bag], fates: [Fate]) -> Size? {
 
 // Counts and weighs the bags that are carried.
 pub fn weigh(bags: [Bag], fates: [Fate]) -> Load {
+  require fates.size == bags.size
+  claim result.pieces == fates.count(fate => fate is :carried)
+  claim result.kg == kg_aboard(bags, fates)
+
   var aboard = Load {}
   for i, bag in bags {
     if fates[i] is :carried { aboard = aboard.plus(bag.kg) }
   }
 
   aboard
+}
+
+// The rest restates the handbook for the claims, and shares nothing with the code above.
+
+pub spec fn kg_aboard(bags: [Bag], fates: [Fate]) -> Int {
+  range_list(0, bags.size).sum(i => if fates.get(i) is some(:carried) { bags[i].kg } else { 0 })
+}
+
+spec fn kg_offered(bags: [Bag], fates: [Fate]) -> Int {
+  range_list(0, bags.size).sum(i => {
+    if fates.get(i) is some(:carried | :left_behind) { bags[i].kg } else { 0 }
+  })
+}
+
+pub spec fn is_by_the_book(bag: Bag, leg: Leg, crew: Crew, fate: Fate) -> Bool {
+  is_there = bag.island == leg.from and bag.since < leg.departs
+  is_tagged = bag.spot is :counter(tag) | :hold(tag) and tag.flight == leg.flight
+  is_sent = bag.spot is :shed and match crew.habit {
+    :any_plane => true
+    :eastbound => Int(leg.to) > Int(leg.from)
+    :westbound => Int(leg.to) <= Int(leg.from)
+    :starting => leg.from == leg.first_stop
+    :passing => leg.from != leg.first_stop
+    :rested => bag.since + 120 <= leg.departs
+  }
+
+  is_due = is_there and (is_tagged or is_sent)
+  match fate {
+    :untouched => not is_due
+    :carried | :left_behind => is_due
+    :unloaded_early => is_due and crew.is_hasty and bag.spot is :hold(own) and own.to == leg.to
+  }
+}
+
+spec fn is_left_in_order(bags: [Bag], fates: [Fate]) -> Bool {
+  fates.size == bags.size and every left in 0..bags.size {
+    every kept in 0..bags.size {
+      if fates[left] is :left_behind and fates[kept] is :carried {
+        if bags[left].is_stray == bags[kept].is_stray {
+          bags[left].kg >= bags[kept].kg
+        } else {
+          bags[left].is_stray
+        }
+      }
+    }
+  }
 }
