@@ -73,9 +73,37 @@ fn Bag.spot_on_landing(self, leg: Leg) -> Spot {
   if tag.to != leg.to { :hold(tag) } else if @is_stray { :shed } else { :collected }
 }
 
+// Flies one leg. Returns its load sheet, and what became of each bag.
+pub fn fly(edit bags: [Bag], leg: Leg, crew: Crew, mistaken: [Size]) -> (Load, List<Fate>) {
+  claim bags.size == (old bags).size, result.1.size == bags.size
+  claim every i in 0..bags.size {
+    is_by_the_book((old bags)[i], leg, crew, result.1[i])
+      and bags[i] == (old bags)[i].after(leg, result.1[i])
+  }
+
+  claim is_true_sheet(result.0, old bags, bags)
+  claim result.0.kg <= leg.limit_kg
+
+  // No bag jumps. One that moves was there before the plane left, and arrives when the plane does.
+  claim every i in 0..bags.size {
+    (was, now) = ((old bags)[i], bags[i])
+    if now.island != was.island {
+      was.island == leg.from
+        and was.since < leg.departs
+        and now.island == leg.to
+        and now.since == leg.lands
+    }
+  }
+
+  fates = load(bags, leg, crew, mistaken)
+  sheet = weigh(bags, fates)
+  for i, fate in fates { bags[i] = bags[i].after(leg, fate) }
+  (sheet, fates)
+}
+
 // Decides each bag's fate as a leg departs. `mistaken` has the positions of the bags that the crew
 // will unload early, if it's hasty and gets the chance.
-pub fn load(bags: [Bag], leg: Leg, crew: Crew, mistaken: [Size]) -> List<Fate> {
+fn load(bags: [Bag], leg: Leg, crew: Crew, mistaken: [Size]) -> List<Fate> {
   claim result.size == bags.size
   claim every i in 0..bags.size { is_by_the_book(bags[i], leg, crew, result[i]) }
 
@@ -120,9 +148,9 @@ fn first_to_leave(bags: [Bag], fates: [Fate]) -> Size? {
 }
 
 // Counts and weighs the bags that are carried.
-pub fn weigh(bags: [Bag], fates: [Fate]) -> Load {
+fn weigh(bags: [Bag], fates: [Fate]) -> Load {
   require fates.size == bags.size
-  claim result.pieces == fates.count(fate => fate is :carried)
+  claim result.pieces == range_list(0, bags.size).count(i => fates[i] is :carried)
   claim result.kg == kg_aboard(bags, fates)
 
   var aboard = Load {}
@@ -135,7 +163,15 @@ pub fn weigh(bags: [Bag], fates: [Fate]) -> Load {
 
 // The rest restates the handbook for the claims, and shares nothing with the code above.
 
-pub spec fn kg_aboard(bags: [Bag], fates: [Fate]) -> Int {
+// A sheet is true if it has exactly the bags that end up on another island.
+pub spec fn is_true_sheet(sheet: Load, before: [Bag], after: [Bag]) -> Bool {
+  before.size == after.size
+    and sheet.pieces == range_list(0, before.size).count(i => after[i].island != before[i].island)
+    and sheet.kg == range_list(0, before.size)
+      .sum(i => if after[i].island != before[i].island { before[i].kg } else { 0 })
+}
+
+spec fn kg_aboard(bags: [Bag], fates: [Fate]) -> Int {
   range_list(0, bags.size).sum(i => if fates.get(i) is some(:carried) { bags[i].kg } else { 0 })
 }
 
@@ -145,7 +181,7 @@ spec fn kg_offered(bags: [Bag], fates: [Fate]) -> Int {
   })
 }
 
-pub spec fn is_by_the_book(bag: Bag, leg: Leg, crew: Crew, fate: Fate) -> Bool {
+spec fn is_by_the_book(bag: Bag, leg: Leg, crew: Crew, fate: Fate) -> Bool {
   is_there = bag.island == leg.from and bag.since < leg.departs
   is_tagged = bag.spot is :counter(tag) | :hold(tag) and tag.flight == leg.flight
   is_sent = bag.spot is :shed and match crew.habit {

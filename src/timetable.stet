@@ -22,10 +22,11 @@ pub data Leg {
   to: Island,
   departs: Minute,
   lands: Minute,
-  first_stop: Island,  // where the whole flight starts
-  last_stop: Island,   // and where it ends
-  limit_kg: Size = 0,  // what the passengers and fuel leave for bags
-}
+  first_stop: Island,      // where the whole flight starts
+  last_stop: Island,       // and where it ends
+  limit_kg: Size = 0,      // what the passengers and fuel leave for bags
+  booked: Load = Load {},  // the bags that were checked in for this leg
+} where from != to
 
 pub fn Leg.is_first(self) -> Bool { @from == @first_stop }
 

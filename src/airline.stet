@@ -1,0 +1,80 @@
+// The airline at work. It knows where every bag is, and writes a load sheet as each plane leaves.
+import ./clock { Minute }
+import ./handling { Bag, Fate }
+import ./islands { Island }
+import ./records { Booking, Records }
+import ./timetable { Leg }
+
+// One departure that affected the suitcase.
+pub data Step { leg: Leg, fate: Fate }
+
+// A crew's slip: if it can, it unloads this bag just before this leg. Bags are numbered from the
+// suitcase, through the other missing ones, to the rest.
+pub data Mistake { leg: Size, bag: Size }
+
+pub type Airline {
+  pub readonly records: Records,
+  pub readonly now: Minute = 0,
+  pub readonly bags: List<Bag>,
+  pub readonly trail: List<Step> = [],
+  mistakes: List<Mistake>,
+}
+  claim @bags.size > 0, @records.sheets.size <= @records.legs.size
+
+  // There's no sheet for a plane that hasn't left.
+  claim every i in 0..@records.sheets.size { @records.legs[i].departs < @now }
+
+pub fn Airline.new(
+  take records: Records,
+  others: [Booking],
+  take mistakes: List<Mistake>,
+) -> Airline {
+  require records.sheets.is_empty()
+
+  bookings = [records.suitcase] + records.also_missing + others
+  Airline { records, bags: bookings.map(booking => booking.at_check_in()), mistakes }
+}
+
+pub fn Airline.suitcase(self) -> Bag { @bags[0] }
+
+// Returns the weights of the other bags in an island's shed.
+pub fn Airline.others_in_shed(self, island: Island) -> List<Int> {
+  @bags[1..].filter(bag => bag.is_in_shed(island, @now)).map(bag => bag.kg)
+}
+
+pub fn Airline.run_for(edit self, minutes: Size) {
+  claim @now == old @now + minutes
+
+  // Every plane that's due to leave does.
+  claim if @records.legs.get(@records.sheets.size) is some(next) { next.departs >= @now }
+
+  @now += minutes
+  while @records.legs.get(@records.sheets.size) is some(next) and next.departs < @now {
+    @fly_next()
+  }
+}
+
+fn Airline.fly_next(edit self) {
+  require @records.sheets.size < @records.legs.size
+  require @records.legs[@records.sheets.size].departs < @now
+
+  // The next listed leg is the one that flies, and the sheet that it returns is the one that's
+  // filed.
+  spec next = (old @records).legs[(old @records).sheets.size]
+  claim before handling.fly(_, flown, crew, _) {
+    flown == next and crew == (old @records).crews.by_island[Int(next.from)]
+  }
+
+  claim @records.sheets.size == (old @records).sheets.size + 1
+  claim @records == Records { ..old @records, sheets: @records.sheets }
+  claim @records.sheets[..@records.sheets.size - 1] == (old @records).sheets
+  claim @bags.size == (old @bags).size
+  claim @records.sheets.last() is some(filed) and handling.is_true_sheet(filed, old @bags, @bags)
+
+  at = @records.sheets.size
+  leg = @records.legs[at]
+  mistaken = @mistakes.filter(mistake => mistake.leg == at).map(mistake => mistake.bag)
+  (sheet, fates) = handling.fly(edit @bags, leg, @records.crews.at(leg.from), mistaken)
+  @records.sheets.push(sheet)
+  if fates[0] is not :untouched { @trail.push(Step { leg, fate: fates[0] }) }
+}

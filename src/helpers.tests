@@ -1,0 +1,61 @@
+// A small case, written out by hand, that several modules' tests share.
+//
+// The 20 kg suitcase is booked from Avoa to Cawdy, and Brill unloads it a stop early. Brill won't
+// send it west on 302, and 303 is too full, so it flies on 304 through Dunna to Eskay. It waits
+// there from 11:51 until 305 takes it back to Cawdy at 13:11. A 15 kg bag is left at Avoa by 301,
+// and later flies to Brill.
+import ./airline { Airline, Mistake }
+import ./clock { today }
+import ./habits { Crew, Crews }
+import ./islands { Island }
+import ./records { Booking, Records }
+import ./timetable { Leg }
+
+fn leg(flight: Int, hours: Int, minutes: Int, stops: [Island], hop: Size, limit_kg: Size) -> Leg {
+  departs = today.at(hours) + minutes
+  Leg {
+    flight,
+    plane: :tern,
+    from: stops[hop],
+    to: stops[hop + 1],
+    departs,
+    lands: departs + 20,
+    first_stop: stops[0],
+    last_stop: stops[stops.size - 1],
+    limit_kg,
+  }
+}
+
+pub fn small_airline() -> Airline {
+  var legs: List<Leg> = [
+    leg(300, 7, 1, [:avoa, :brill, :cawdy], 0, 90),
+    leg(300, 7, 31, [:avoa, :brill, :cawdy], 1, 90),
+    leg(301, 8, 1, [:avoa, :cawdy], 0, 10),
+    leg(302, 9, 1, [:brill, :avoa], 0, 90),
+    leg(303, 10, 1, [:brill, :dunna], 0, 19),
+    leg(304, 11, 1, [:brill, :dunna, :eskay], 0, 90),
+    leg(304, 11, 31, [:brill, :dunna, :eskay], 1, 90),
+    leg(306, 12, 21, [:avoa, :brill], 0, 90),
+    leg(305, 13, 11, [:eskay, :cawdy], 0, 90),
+  ]
+  suitcase = Booking.over(legs[0], legs[1], 20)
+  duffel = Booking.over(legs[2], legs[2], 15)
+  others = [Booking.over(legs[0], legs[1], 8), Booking.over(legs[5], legs[5], 9)]
+  for edit each_leg in legs {
+    for booking in [suitcase, duffel, others[0], others[1]] {
+      if booking.covers(each_leg) { each_leg.booked = each_leg.booked.plus(booking.kg) }
+    }
+  }
+
+  var crews = Crews { by_island: [Crew { habit: :any_plane, is_hasty: false }; 8] }
+  crews.by_island[Int(Island.brill)] = Crew { habit: :eastbound, is_hasty: true }
+  Airline.new(Records { legs, crews, suitcase, also_missing: [duffel] }, others, [
+    Mistake { leg: 1, bag: 0 },
+  ])
+}
+
+pub fn small_airline_at(hours: Int) -> Airline {
+  var airline = small_airline()
+  airline.run_for(today.at(hours))
+  airline
+}

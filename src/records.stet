@@ -1,0 +1,39 @@
+// All that the player is allowed to know. Nothing here says where any bag is.
+import ./clock { Minute }
+import ./habits { Crews }
+import ./handling { Bag, Kg, Tag }
+import ./islands { Island }
+import ./timetable { Leg, Load }
+
+// One checked-in bag's trip, over one or more legs of a flight.
+pub data Booking { kg: Kg, flight: Int, from: Island, to: Island, departs: Minute, lands: Minute }
+
+pub fn Booking.over(first: Leg, last: Leg, kg: Kg) -> Booking {
+  Booking {
+    kg,
+    flight: first.flight,
+    from: first.from,
+    to: last.to,
+    departs: first.departs,
+    lands: last.lands,
+  }
+}
+
+pub fn Booking.covers(self, leg: Leg) -> Bool {
+  leg.flight == @flight and @departs <= leg.departs < @lands
+}
+
+const check_in_minutes = 30
+
+pub fn Booking.at_check_in(self) -> Bag {
+  spot = handling.Spot.counter(Tag { flight: @flight, to: @to })
+  Bag { kg: @kg, island: @from, since: @departs - check_in_minutes, spot, is_stray: false }
+}
+
+pub data Records {
+  legs: List<Leg>,
+  crews: Crews,
+  suitcase: Booking,
+  also_missing: List<Booking>,
+  sheets: List<Load> = [],  // what was aboard each leg that has left, in the order of `legs`
+}
