@@ -1,0 +1,37 @@
+fn finished_week(seed: Int, level: Level) -> Airline {
+  var rng = random.new(seed)
+  var week = airline(edit rng, level)
+  week.run_for(clock.today.at(24))
+  week
+}
+
+test "the bags reported missing are the ones that never reach their owners" (
+  seed: Int,
+  level: Level,
+) {
+  week = finished_week(seed, level)
+  expect week.records.also_missing.size == level.also_missing
+  for at, bag in week.bags { expect (bag.spot is :collected) == (at > level.also_missing) }
+}
+
+test "only the hardest level has a twin" (seed: Int, level: Level) {
+  known = finished_week(seed, level).records
+  expect known.also_missing.count(other => other.kg == known.suitcase.kg)
+    == if level is :chief { 1 } else { 0 }
+}
+
+test "a sheet differs from its bookings only by missing bags" (seed: Int, level: Level) {
+  known = finished_week(seed, level).records
+  missing = [known.suitcase] + known.also_missing
+  for at, leg in known.legs {
+    booked = missing.filter(booking => booking.covers(leg))
+    pieces = known.sheets[at].pieces - leg.booked.pieces + booked.size
+    kg = known.sheets[at].kg - leg.booked.kg + booked.sum(booking => booking.kg)
+    expect any_subset_has(missing.map(booking => booking.kg), pieces, kg)
+  }
+}
+
+fn any_subset_has(weights: [Kg], pieces: Int, kg: Int) -> Bool {
+  first = weights.first() else return pieces == 0 and kg == 0
+  any_subset_has(weights[1..], pieces, kg) or any_subset_has(weights[1..], pieces - 1, kg - first)
+}
