@@ -1,0 +1,78 @@
+// One case in play: the clock, the searches and the ship. It keeps the bags out of the player's
+// sight.
+import ./airline { Airline, Step }
+import ./clock { Minute, hour }
+import ./islands { Island }
+import ./records { Records }
+
+// The only two ways to spend time.
+pub type Order = search(Island) | wait
+
+// What came of an order. `other_kg` has the weights of the other strays that a search turned up.
+pub data Report { order: Order, ended: Minute, other_kg: List<Int> }
+
+pub type Status = searching | found | sailed
+
+pub type Game {
+  airline: Airline,
+  pub readonly sails: Minute,
+  pub readonly hours_left: Size,
+  pub readonly is_found: Bool = false,
+  pub readonly reports: List<Report> = [],
+}
+  // The clock never runs past the sailing.
+  claim @airline.now + 60 * @hours_left == @sails
+
+pub fn Game.new(take airline: Airline, hours: Size) -> Game {
+  Game { sails: airline.now + hours * hour, airline, hours_left: hours }
+}
+
+pub fn Game.now(self) -> Minute { @airline.now }
+
+pub fn Game.records(self) -> read Records { @airline.records }
+
+pub fn Game.status(self) -> Status {
+  if @is_found { :found } else if @hours_left == 0 { :sailed } else { :searching }
+}
+
+// Where the suitcase really went, which is a secret until the case is over.
+pub fn Game.trail(self) -> [Step]? {
+  claim (result is none) == (not @is_found and @hours_left > 0)
+
+  if @status() is :searching { none } else { @airline.trail[..] }
+}
+
+// Carries out an order, while the planes fly on. Once the case is over, nothing happens.
+pub fn Game.spend_hour(edit self, order: Order) {
+  spec was_open = not old @is_found and old @hours_left > 0
+  claim if not was_open { self == old self }
+  claim @sails == old @sails
+  claim if was_open { @airline.now == old @airline.now + 60 }
+
+  // A search finds the suitcase just when it's lying in that shed at the end of the hour.
+  claim if was_open {
+    bag = @airline.bags[0]
+    @is_found == (order == :search(bag.island) and bag.spot is :shed and bag.since <= @airline.now)
+  }
+
+  if @status() is not :searching { return }
+  @airline.run_for(hour)
+  @hours_left -= 1
+  var other_kg = List<Int>()
+  if order is :search(island) {
+    @is_found = @airline.suitcase().is_in_shed(island, @airline.now)
+    other_kg = @airline.others_in_shed(island)
+  }
+
+  @reports.push(Report { order, ended: @airline.now, other_kg })
+}
+
+// Three stars for a catch at the first search, and one fewer for each of the first two misses.
+pub fn Game.stars(self) -> Size {
+  if not @is_found { return 0 }
+  match @reports.count(report => report.order is :search(_)) {
+    1 => 3
+    2 => 2
+    else => 1
+  }
+}
