@@ -1,0 +1,78 @@
+// A careful player, who has only the records and never guesses. A case is fair if it can win.
+import ./clock { Minute }
+import ./game { Game }
+import ./handling { Bag }
+import ./islands { Island }
+import ./records { Booking, Records }
+import ./timetable { Leg, Load }
+
+// Plays a case to its end. It searches as soon as it's certain, and until then it waits.
+pub fn play(take start: Game) -> Game {
+  var game = start
+  while game.status() is :searching {
+    shed = sure_shed(game.records(), game.now() + clock.hour)
+    game.spend_hour(if shed is some(island) { :search(island) } else { :wait })
+  }
+
+  game
+}
+
+// Returns the shed that the suitcase has to be in at this time, if the records leave no doubt.
+pub fn sure_shed(known: Records, time: Minute) -> Island? {
+  bag = try follow(known, time)
+  if bag.is_in_shed(bag.island, time) { bag.island } else { none }
+}
+
+// Follows the suitcase one departure at a time. It gives up at the first one that could have gone
+// either way, so a fair case never asks the player to keep two trails in mind.
+pub fn follow(known: Records, time: Minute) -> Bag? {
+  var bag = known.suitcase.at_check_in()
+  for at, leg in known.legs {
+    if leg.departs >= time { break }
+    crew = known.crews.at(leg.from)
+    if not bag.is_due_on(leg, crew) { continue }
+    var may_fly = may_fit(known, bag, leg)
+    var may_stay = may_be_left(known, bag, leg) or bag.risks_early_unloading(leg, crew)
+    if known.sheets.get(at) is some(sheet) {
+      extra = missing_bags_aboard(known, leg, sheet)
+      may_fly = may_fly and adds_up(known.also_missing, extra.pieces - 1, extra.kg - bag.kg)
+      may_stay = may_stay and adds_up(known.also_missing, extra.pieces, extra.kg)
+    }
+
+    if may_fly == may_stay { return none }
+    bag = bag.after(leg, if may_fly { :carried } else { :left_behind })
+  }
+
+  bag
+}
+
+fn may_fit(known: Records, bag: Bag, leg: Leg) -> Bool {
+  ordinary_load(known, leg).kg + bag.kg <= leg.limit_kg
+}
+
+// Any of the other strays may be aboard, but only those that aren't heavier can crowd this one out.
+fn may_be_left(known: Records, bag: Bag, leg: Leg) -> Bool {
+  if not bag.is_stray { return leg.booked.kg > leg.limit_kg }
+  rivals_kg = known.also_missing.sum(other => if other.kg <= bag.kg { other.kg } else { 0 })
+  leg.booked.kg + rivals_kg + bag.kg > leg.limit_kg
+}
+
+// The booked bags that nobody has reported missing, which must all have flown.
+fn ordinary_load(known: Records, leg: Leg) -> Load {
+  missing = ([known.suitcase] + known.also_missing).filter(booking => booking.covers(leg))
+  Load {
+    pieces: leg.booked.pieces - missing.size,
+    kg: leg.booked.kg - missing.sum(booking => booking.kg),
+  }
+}
+
+fn missing_bags_aboard(known: Records, leg: Leg, sheet: Load) -> Load {
+  ordinary = ordinary_load(known, leg)
+  Load { pieces: sheet.pieces - ordinary.pieces, kg: sheet.kg - ordinary.kg }
+}
+
+// Says whether some of these bags make up exactly this count and weight.
+fn adds_up(bags: [Booking], pieces: Int, kg: Int) -> Bool {
+  first = bags.first() else return pieces == 0 and kg == 0
+  adds_up(bags[1..], pieces, kg) or adds_up(bags[1..], pieces - 1, kg - first.kg)
+}

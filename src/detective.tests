@@ -1,0 +1,41 @@
+import random
+import ./draft
+import ./helpers { small_airline_at }
+import ./levels { Level }
+
+fn forecast(now: Int, time: Int) -> Island? {
+  sure_shed(small_airline_at(now).records, clock.today.at(time))
+}
+
+test "it reads the sheets, and then looks ahead by the habits and the limits" {
+  expect forecast(8, 9) == :brill
+  expect forecast(10, 11) == :brill
+  expect forecast(11, 12) == :eskay
+  expect forecast(13, 14) == :cawdy
+}
+
+test "it can't foresee a hasty crew" { expect forecast(7, 8) is none }
+
+test "it isn't sure of a plane that another stray might fill" {
+  var known = small_airline_at(13).records
+  known.legs[8].limit_kg = 34
+  expect sure_shed(known, clock.today.at(14)) is none
+  known.legs[8].limit_kg = 35
+  expect sure_shed(known, clock.today.at(14)) == :cawdy
+}
+
+test "it waits while it's unsure, and then wins" {
+  game = play(Game.new(small_airline_at(7), 3))
+  expect game.reports.map(report => report.order) == [:wait, :search(:brill)] and game.is_found
+}
+
+test "whenever it's sure, it's right" (seed: Int, level: Level) {
+  var rng = random.new(seed)
+  var week = draft.airline(edit rng, level)
+  week.run_for(level.first_day.at(6))
+  while week.now < clock.today.at(20) {
+    expected = follow(week.records, week.now + 60)
+    week.run_for(60)
+    if expected is some(bag) { expect bag == week.suitcase() }
+  }
+}
