@@ -1,7 +1,7 @@
 // A careful player, who has only the records and never guesses. A case is fair if it can win.
 import ./clock { Minute }
 import ./game { Game }
-import ./handling { Bag }
+import ./handling { Bag, Fate }
 import ./islands { Island }
 import ./records { Booking, Records }
 import ./timetable { Leg, Load }
@@ -26,24 +26,37 @@ pub fn sure_shed(known: Records, time: Minute) -> Island? {
 // Follows the suitcase one departure at a time. It gives up at the first one that could have gone
 // either way, so a fair case never asks the player to keep two trails in mind.
 pub fn follow(known: Records, time: Minute) -> Bag? {
-  var bag = known.suitcase.at_check_in()
+  // The sheets can't tell a twin from the suitcase, so it has to be followed too.
+  twins = known.also_missing.filter(other => other.kg == known.suitcase.kg)
+  var bags = ([known.suitcase] + twins).map(booking => booking.at_check_in())
   for at, leg in known.legs {
     if leg.departs >= time { break }
+    sheet = known.sheets.get(at)
+    if sheet is none { bags.truncate(1) }  // Where a twin goes next doesn't matter.
     crew = known.crews.at(leg.from)
-    if not bag.is_due_on(leg, crew) { continue }
-    var may_fly = may_fit(known, bag, leg)
-    var may_stay = may_be_left(known, bag, leg) or bag.risks_early_unloading(leg, crew)
-    if known.sheets.get(at) is some(sheet) {
-      extra = missing_bags_aboard(known, leg, sheet)
-      may_fly = may_fly and adds_up(known.also_missing, extra.pieces - 1, extra.kg - bag.kg)
-      may_stay = may_stay and adds_up(known.also_missing, extra.pieces, extra.kg)
+    if bags.count(bag => bag.is_due_on(leg, crew)) > 1 { return none }
+    for edit bag in bags {
+      if bag.is_due_on(leg, crew) { bag = bag.after(leg, try fate_of(known, bag, leg, sheet)) }
     }
-
-    if may_fly == may_stay { return none }
-    bag = bag.after(leg, if may_fly { :carried } else { :left_behind })
   }
 
-  bag
+  bags[0]
+}
+
+// Works out whether a bag that's due on a leg flies, when no other of its weight is due on it.
+// However it stays, it ends up in the same shed, so that's always given as `left_behind`.
+fn fate_of(known: Records, bag: Bag, leg: Leg, sheet: Load?) -> Fate? {
+  var may_fly = may_fit(known, bag, leg)
+  var may_stay =
+    may_be_left(known, bag, leg) or bag.risks_early_unloading(leg, known.crews.at(leg.from))
+  if sheet is some(aboard) {
+    extra = missing_bags_aboard(known, leg, aboard)
+    others = known.also_missing.filter(other => other.kg != bag.kg)
+    may_fly = may_fly and adds_up(others, extra.pieces - 1, extra.kg - bag.kg)
+    may_stay = may_stay and adds_up(others, extra.pieces, extra.kg)
+  }
+
+  if may_fly == may_stay { none } else if may_fly { :carried } else { :left_behind }
 }
 
 fn may_fit(known: Records, bag: Bag, leg: Leg) -> Bool {

@@ -24,6 +24,14 @@ test "it isn't sure of a plane that another stray might fill" {
   expect sure_shed(known, clock.today.at(14)) == :cawdy
 }
 
+test "it isn't fooled by a twin on another plane" {
+  var known = small_airline_at(13).records
+  known.also_missing[0].kg = 20
+  known.legs[2].booked.kg = 20
+  known.sheets[7].kg = 20
+  expect follow(known, clock.today.at(13))?.island == :eskay
+}
+
 test "it waits while it's unsure, and then wins" {
   game = play(Game.new(small_airline_at(7), 3))
   expect game.reports.map(report => report.order) == [:wait, :search(:brill)] and game.is_found

@@ -56,14 +56,15 @@ fn hire_crews(edit rng: Rng) -> Crews {
   crews
 }
 
-// The first is the suitcase's. They're all on the first day, and each is on a flight of its own.
+// The first is the suitcase's, on the first day. The rest come on any day before today, because
+// strays that meet tend to stay together. Each is on a flight of its own.
 fn plan_mishaps(edit rng: Rng, level: Level, legs: [Leg], crews: Crews) -> List<Mishap> {
   var weights = rng.sample(missing_kg, 1 + level.also_missing)
   if level.has_twin { weights[1] = weights[0] }
-  first_day_legs = legs.count(leg => clock.day_of(leg.departs) == level.first_day)
   var mishaps = List<Mishap>()
   while mishaps.size < weights.size {
-    at = rng.below(first_day_legs)
+    too_late = if mishaps.is_empty() { level.first_day.at(24) } else { clock.today.at(0) }
+    at = rng.below(legs.count(leg => leg.departs < too_late))
     leg = legs[at]
     flight = legs.filter(other => other.flight == leg.flight)
 

@@ -1,0 +1,83 @@
+// Deals cases. The same level and number always give the same case.
+import random { Rng }
+import ./airline { Airline }
+import ./clock
+import ./detective
+import ./draft
+import ./game { Game }
+import ./levels { Level }
+
+// A case that's picked at random has a number from 1 to this, so that it's easy to pass on.
+pub const numbers_drawn = 9999
+
+// Play starts on one of these hours, so the ship always sails while planes are still flying.
+const earliest_start = 9
+const latest_start = 13
+
+const owners = [
+  "Mrs Okafor", "Dr Lindqvist", "Mr Achterberg", "Aunt Philippa", "Prof Nakamura", "Ms Delacroix",
+  "Capt Mbeki", "Mr Quiroga",
+]
+
+const looks = ["green", "tartan", "battered", "yellow", "polka-dot", "leather", "striped", "wicker"]
+const ships = ["Coral Queen", "Halcyon", "Marigold", "Blue Duchess", "Southern Star", "Nereid"]
+
+const contents = [
+  "a wedding dress, only slightly creased",
+  "eleven jars of home-made marmalade",
+  "the only copy of an unfinished novel",
+  "a concertina and a spare set of teeth",
+  "nine pairs of dancing shoes",
+  "a fossil wrapped in a dinner jacket",
+  "a year's supply of seasickness pills",
+  "a stuffed puffin named Gerald",
+]
+
+pub data Story { owner: Text, look: Text, ship: Text, contents: Text }
+
+pub data Case { level: Level, number: Size, story: Story, game: Game }
+
+// Drafts weeks until one has a start that's both lively and fair.
+pub fn deal(level: Level, number: Size) -> Case {
+  claim is_fair(result.game, level)
+
+  var rng = random.stream(number, Int(level))
+  story = Story {
+    owner: pick(edit rng, owners),
+    look: pick(edit rng, looks),
+    ship: pick(edit rng, ships),
+    contents: pick(edit rng, contents),
+  }
+
+  loop {
+    var week = draft.airline(edit rng, level)
+    for start_hour in earliest_start..=latest_start {
+      week.run_for(clock.today.at(start_hour) - week.now)
+      if not is_lively(week, level) { continue }
+      game = Game.new(week, level.hours)
+      if is_fair(game, level) { return Case { level, number, story, game } }
+    }
+  }
+}
+
+fn pick(edit rng: Rng, choices: [Str]) -> Text { choices[rng.below(choices.size)] }
+
+// The suitcase has left a trail worth following, and it won't sit still: it flies in the first
+// hour, and again in a later one.
+fn is_lively(week: Airline, level: Level) -> Bool {
+  so_far = legs_flown(week)
+  if not level.min_legs <= so_far <= 2 * level.min_legs { return false }
+  var ahead = copy week
+  ahead.run_for(clock.hour)
+  after_an_hour = legs_flown(ahead)
+  ahead.run_for((level.hours - 1) * clock.hour)
+  so_far < after_an_hour < legs_flown(ahead)
+}
+
+fn legs_flown(week: Airline) -> Size { week.trail.count(step => step.fate is :carried) }
+
+// The detective catches the suitcase with a single search, and the level's hours to spare.
+fn is_fair(game: Game, level: Level) -> Bool {
+  ending = detective.play(game)
+  ending.stars() == 3 and ending.hours_left >= level.spare_hours
+}

@@ -1,0 +1,30 @@
+import ./islands { Island }
+
+test "a case can be won by one search, from the records" (level: Level, number: Size) {
+  start = deal(level, number).game
+  expect start.status() is :searching and start.hours_left == level.hours
+  ending = detective.play(start)
+  expect ending.is_found and ending.now() <= start.sails
+  expect ending.reports.count(report => report.order is :search(_)) == 1
+}
+
+test "a number names one case" {
+  level = each(Level.all)
+  expect deal(level, 7) == deal(level, 7)
+  expect deal(level, 7).game.records() != deal(level, 8).game.records()
+}
+
+test "searching the same shed all day seldom wins" {
+  level = each(Level.all)
+  var wins = 0
+  for number in 1..=25 {
+    start = deal(level, number).game
+    for island in Island.all {
+      var game = copy start
+      while game.status() is :searching { game.spend_hour(:search(island)) }
+      if game.is_found { wins += 1 }
+    }
+  }
+
+  expect wins < 25 * Island.all.size / 3
+}
