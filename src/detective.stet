@@ -50,7 +50,7 @@ fn fate_of(known: Records, bag: Bag, leg: Leg, sheet: Load?) -> Fate? {
   var may_stay =
     may_be_left(known, bag, leg) or bag.risks_early_unloading(leg, known.crews.at(leg.from))
   if sheet is some(aboard) {
-    extra = missing_bags_aboard(known, leg, aboard)
+    extra = aboard.minus(ordinary_load(known, leg))
     others = known.also_missing.filter(other => other.kg != bag.kg)
     may_fly = may_fly and adds_up(others, extra.pieces - 1, extra.kg - bag.kg)
     may_stay = may_stay and adds_up(others, extra.pieces, extra.kg)
@@ -77,11 +77,6 @@ fn ordinary_load(known: Records, leg: Leg) -> Load {
     pieces: leg.booked.pieces - missing.size,
     kg: leg.booked.kg - missing.sum(booking => booking.kg),
   }
-}
-
-fn missing_bags_aboard(known: Records, leg: Leg, sheet: Load) -> Load {
-  ordinary = ordinary_load(known, leg)
-  Load { pieces: sheet.pieces - ordinary.pieces, kg: sheet.kg - ordinary.kg }
 }
 
 // Says whether some of these bags make up exactly this count and weight.

@@ -5,7 +5,9 @@
 // there from 11:51 until 305 takes it back to Cawdy at 13:11. A 15 kg bag is left at Avoa by 301,
 // and later flies to Brill.
 import ./airline { Airline, Mistake }
+import ./cases { Case }
 import ./clock { today }
+import ./game { Game }
 import ./habits { Crew, Crews }
 import ./islands { Island }
 import ./records { Booking, Records }
@@ -58,4 +60,10 @@ pub fn small_airline_at(hours: Int) -> Airline {
   var airline = small_airline()
   airline.run_for(today.at(hours))
   airline
+}
+
+// It's noon, and the ship sails at three.
+pub fn small_case() -> Case {
+  story = cases.Story { owner: "Mr Test", look: "red", ship: "Dinghy", contents: "socks" }
+  Case { level: :trainee, number: 1, story, game: Game.new(small_airline_at(12), 3) }
 }

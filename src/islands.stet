@@ -13,3 +13,6 @@ pub table Island | title: Str {
 }
 
 pub fn Island.distance_to(self, other: Island) -> Int { (Int(self) - Int(other)).abs() }
+
+// The digit that picks it.
+pub fn Island.number(self) -> Int { Int(self) + 1 }

@@ -7,6 +7,7 @@ import screen_io { ScreenIo }
 import terminal
 import extra/term_ui as ui
 import ./app { App }
+import ./cases
 import ./view
 
 // Search an island airline's load sheets for a lost bag.
@@ -30,7 +31,7 @@ fn run_on_screen(edit app: App) -> ui.Ending {
 
 fn main() -> u8 {
   _ = cli.read<Options>("suitcase") catch e { return cli.report(e) }
-  var app = App.new()
+  var app = App.with_case(cases.deal(:agent, 1))
   ending = run_on_screen(edit app) catch e {
     return io.report(1, "suitcase: can't use the terminal: {e}")
   }

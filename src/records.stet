@@ -37,3 +37,5 @@ pub data Records {
   also_missing: List<Booking>,
   sheets: List<Load> = [],  // what was aboard each leg that has left, in the order of `legs`
 }
+
+pub fn Records.legs_of(self, flight: Int) -> List<Leg> { @legs.filter(leg => leg.flight == flight) }

@@ -15,6 +15,10 @@ pub data Load { pieces: Int = 0, kg: Int = 0 }
 // Adds one bag.
 pub fn Load.plus(self, kg: Int) -> Load { Load { pieces: @pieces + 1, kg: @kg + kg } }
 
+pub fn Load.minus(self, other: Load) -> Load {
+  Load { pieces: @pieces - other.pieces, kg: @kg - other.kg }
+}
+
 pub data Leg {
   flight: Int,
   plane: Plane,

@@ -1,16 +1,22 @@
 // What the screen shows.
 import extra/term_ui as ui
 import ./app { App }
-import ./clock
+import ./view/flights
+import ./view/ink
 
 pub fn show(edit app: App) {
-  ui.panel("Flights", () => ui.scroll_list("legs", app.legs.size, i => {
-    leg = app.legs[i]
-    ui.label(
-      "{clock.day_and_time_text(leg.departs)} {leg.flight} {leg.from.title} → {leg.to.title}"
-    )
-  }))
+  ui.intercept_keys(event => {
+    :key(key, :plain) = event else return false
+    if key == :char('q') { ui.quit() } else { app.press(key) }
+    true
+  })
 
-  if ui.is_pressed(:char('q'), help: "quit") { ui.quit() }
-  ui.key_help()
+  draw(app)
+}
+
+fn draw(app: App) {
+  known = app.case.game.records()
+  flights.filters(app.desk, known)
+  flights.list(app.desk, known)
+  ink.key_line([("↑↓", "move"), ("Enter", "open"), ("Space", "mark"), ("n", "now"), ("q", "quit")])
 }

@@ -1,0 +1,79 @@
+// The filters, and the list of the legs that they let through.
+import extra/term_ui as ui
+import extra/tui { Run }
+import /src/clock
+import /src/desk { Desk }
+import /src/islands { Island }
+import /src/records { Records }
+import ./ink { run }
+
+const list_width = 48
+
+pub fn filters(place: Desk, known: Records) {
+  var dates: List<Run> = [run(" Date   ", ink.faint), run("←→ ", ink.key)]
+  for day in desk.day_choices(known) {
+    dates += ink.highlighted([run(" {day?.date else "All"} ")], day == place.day)
+  }
+
+  ink.line(dates)
+
+  var choices: List<Run> = [run(" Island ", ink.faint)]
+  choices += ink.highlighted([run("0", ink.key), run(" All")], place.island is none)
+  for island in Island.all {
+    choice = [run("{island.number()}", ink.key), run(" {island.title}")]
+    choices += [run(" ")] + ink.highlighted(choice, island == place.island)
+  }
+
+  ink.line(choices)
+}
+
+pub fn list(place: Desk, known: Records) {
+  rows = place.rows(known)
+  selected = place.selected_row(rows)
+  title = if selected is some(row) { "Flights, {row + 1} of {rows.size}" } else { "Flights" }
+  ui.panel(title, width: :fixed(list_width), height: :fill, () => {
+    ui.label(" Leaves    No. Leg From    To    Lands   Sheet", style: ink.faint)
+    cursor = selected else return ui.label(" No flights.")
+    ui.with_size((_, height) => {
+      // The cursor stays near the top, since it's the later flights that matter.
+      first = (cursor - height / 3).clamp(0, max(rows.size - height, 0))
+      for row in first..min(first + height, rows.size) {
+        ink.line(ink.highlighted(leg_row(place, known, rows[row]), row == cursor))
+      }
+    })
+  })
+}
+
+fn leg_row(place: Desk, known: Records, at: Size) -> List<Run> {
+  leg = known.legs[at]
+  flight = known.legs_of(leg.flight)
+  is_arrival = place.island == leg.to
+  style = if is_arrival {
+    ink.faint
+  } else if at >= known.sheets.size {
+    ink.future
+  } else {
+    ink.plain
+  }
+
+  [
+    run(if place.marked.has(at) { "*" } else { " " }, ink.suitcase),
+    run("{clock.day_and_time_text(leg.departs)} ", style),
+    run("{leg.flight}", if known.suitcase.covers(leg) { ink.suitcase } else { style }),
+    run(" {flight.count(other => other.departs <= leg.departs)}/{flight.size}", style),
+    run(
+      " {leg.from.title.pad_end(5)} → {leg.to.title.pad_end(5)} {clock.time_text(leg.lands)}",
+      style,
+    ),
+    sheet_note(place, known, at),
+  ]
+}
+
+// Once a sheet has been opened, the list remembers how it differed from the bookings.
+fn sheet_note(place: Desk, known: Records, at: Size) -> Run {
+  aboard = known.sheets.get(at) else return run("due".pad_start(8), ink.future)
+  if not place.opened.has(at) { return run("·".pad_start(8), ink.faint) }
+  extra = aboard.minus(known.legs[at].booked)
+  if extra.pieces == 0 and extra.kg == 0 { return run("ok".pad_start(8), ink.faint) }
+  run("{ink.signed(extra.pieces)} {ink.signed(extra.kg)}".pad_start(8), ink.strong)
+}
