@@ -3,6 +3,7 @@ import extra/term_ui as ui
 import ./app { App }
 import ./view/flights
 import ./view/ink
+import ./view/sheet
 
 pub fn show(edit app: App) {
   ui.intercept_keys(event => {
@@ -17,6 +18,10 @@ pub fn show(edit app: App) {
 fn draw(app: App) {
   known = app.case.game.records()
   flights.filters(app.desk, known)
-  flights.list(app.desk, known)
+  ui.row(height: :fill, () => {
+    flights.list(app.desk, known)
+    ui.column(width: :fill, () => sheet.panel(app.desk, known))
+  })
+
   ink.key_line([("↑↓", "move"), ("Enter", "open"), ("Space", "mark"), ("n", "now"), ("q", "quit")])
 }

@@ -24,3 +24,30 @@ test "the list notes what each opened sheet showed, and what was marked" {
     and screen.contains("*Sat 07:31 300 2/2 Brill → Cawdy 07:51  -1 -20")
   expect screen.contains("13:31     due")
 }
+
+// Makes a screen's columns one space apart, so that a test needn't count them.
+fn squeezed(screen: Str) -> Text { screen.words().list().join(" ") }
+
+test "a sheet shows its figures once it's opened" {
+  expect not screen_after(down).contains("Really aboard")
+  screen = squeezed(screen_after("{down}\r"))
+  for figure in ["Limit 90", "Booked 2 28", "strays 62", "aboard 1 8", "Difference -1 -20"] {
+    expect screen.contains(figure)
+  }
+
+  expect screen.contains("Tern 300, heading east") and screen.contains("Avoa → Brill → Cawdy")
+  expect squeezed(screen_after("{down}{down}\r")).contains("Overweight by 5")
+}
+
+test "a plane that hasn't left shows its bookings, but not what will be aboard" {
+  screen = squeezed(screen_after("n\r"))
+  expect screen.contains("Room for strays 90") and screen.contains("hasn't left yet")
+  expect not screen.contains("aboard")
+}
+
+test "the habits of the island in hand are on the screen" {
+  expect screen_after("").contains("Avoa sends strays on the very next plane out.")
+  expect not screen_after("").contains("hasty")
+  expect screen_after("2")
+    .contains("Brill sends strays only on planes heading east. Its crew is hasty.")
+}

@@ -3,6 +3,7 @@ import extra/term_ui as ui
 import extra/tui { Run }
 import /src/clock
 import /src/desk { Desk }
+import /src/habits { Crew }
 import /src/islands { Island }
 import /src/records { Records }
 import ./ink { run }
@@ -25,6 +26,19 @@ pub fn filters(place: Desk, known: Records) {
   }
 
   ink.line(choices)
+
+  // With no island chosen, the crew that matters is the one that loaded the selected leg.
+  island = place.island else place.selected_leg(known).map(at => known.legs[at].from)
+  ink.line(if island is some(shown) { crew_note(shown, known.crews.at(shown)) } else { [] })
+}
+
+fn crew_note(island: Island, crew: Crew) -> List<Run> {
+  [
+    run(" {island.title} sends strays "),
+    run(crew.habit.wording, ink.strong),
+    run("."),
+    run(if crew.is_hasty { " Its crew is hasty." } else { "" }, ink.bad),
+  ]
 }
 
 pub fn list(place: Desk, known: Records) {
