@@ -3,17 +3,52 @@ import extra/tui { Key }
 import ./cases { Case }
 import ./clock
 import ./desk { Desk }
+import ./game { Order }
 import ./islands { Island }
 
 const rows_per_page = 10
 
-pub type App { pub readonly case: Case, pub readonly desk: Desk }
+pub type Page = desk | ordering(Order) | report
+
+pub type App { pub readonly case: Case, pub readonly desk: Desk, pub readonly page: Page = :desk }
 
 pub fn App.with_case(take case: Case) -> App {
   App { desk: Desk.new(clock.day_of(case.game.records().suitcase.departs)), case }
 }
 
 pub fn App.press(edit self, key: Key) {
+  // Reading is free. Only confirming an order changes the case, and that takes one hour at most.
+  claim if not (old @page is :ordering(_) and key is :enter) { @case == old @case }
+  claim old @case.game.hours_left - 1 <= @case.game.hours_left
+
+  match @page {
+    :desk => @press_at_desk(key)
+    :ordering(order) => @press_in_order(order, key)
+    :report => if key is :enter | :escape { @page = :desk }
+  }
+}
+
+fn App.press_in_order(edit self, order: Order, key: Key) {
+  match key {
+    :enter => {
+      @case.game.spend_hour(order)
+      @page = :report
+    }
+    :escape => @page = :desk
+    :up => @page = :ordering(neighbor(order, -1))
+    :down => @page = :ordering(neighbor(order, 1))
+    :char('w') => @page = :ordering(:wait)
+    else => if island_for(key) is some(island) { @page = :ordering(:search(island)) }
+  }
+}
+
+fn neighbor(order: Order, steps: Int) -> Order {
+  orders = Island.all.map(island => Order.search(island)) + [Order.wait]
+  at = orders.find(order) else panic("every order is listed")
+  orders[(at + steps).floor_mod(orders.size)]
+}
+
+fn App.press_at_desk(edit self, key: Key) {
   known = @case.game.records()
   match key {
     :up => @desk.move_by(known, -1)
@@ -27,6 +62,9 @@ pub fn App.press(edit self, key: Key) {
     :enter => @desk.open_sheet(known)
     :char(' ') => @desk.toggle_mark(known)
     :char('n') => @desk.go_to(known, @case.game.now())
+    :char('s') =>
+      @page = :ordering(if @desk.island is some(island) { :search(island) } else { :wait })
+    :char('w') => @page = :ordering(:wait)
     :char('0') => @desk.choose_island(known, none)
     else => if island_for(key) is some(island) { @desk.choose_island(known, island) }
   }

@@ -2,7 +2,9 @@
 import extra/term_ui as ui
 import ./app { App }
 import ./view/flights
+import ./view/header
 import ./view/ink
+import ./view/orders
 import ./view/sheet
 
 pub fn show(edit app: App) {
@@ -17,11 +19,21 @@ pub fn show(edit app: App) {
 
 fn draw(app: App) {
   known = app.case.game.records()
+  header.show(app.case)
   flights.filters(app.desk, known)
   ui.row(height: :fill, () => {
     flights.list(app.desk, known)
     ui.column(width: :fill, () => sheet.panel(app.desk, known))
   })
 
-  ink.key_line([("↑↓", "move"), ("Enter", "open"), ("Space", "mark"), ("n", "now"), ("q", "quit")])
+  ink.key_line([
+    ("Enter", "open"),
+    ("Space", "mark"),
+    ("n", "now"),
+    ("s", "search"),
+    ("w", "wait"),
+    ("q", "quit"),
+  ])
+  if app.page is :ordering(order) { orders.dialog(app.case.game, order) }
+  if app.page is :report { orders.report_dialog(app.case.game) }
 }

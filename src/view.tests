@@ -12,7 +12,7 @@ fn screen_after(keys: Str) -> Text {
 
 test "a digit narrows the flights to one island" {
   expect screen_after("").contains("Sat 07:01 300 1/2 Avoa  → Brill 07:21")
-  expect screen_after("4").contains("1 of 3") and not screen_after("4").contains("300")
+  expect screen_after("4").contains("1 of 3") and not screen_after("4").contains("Sat 07:")
   expect screen_after("40").contains("of 9") and screen_after("9").contains("of 9")
   expect screen_after("8").contains("No flights")
 }
@@ -50,4 +50,17 @@ test "the habits of the island in hand are on the screen" {
   expect not screen_after("").contains("hasty")
   expect screen_after("2")
     .contains("Brill sends strays only on planes heading east. Its crew is hasty.")
+}
+
+test "the header has the time, the sailing and what's lost" {
+  screen = squeezed(screen_after(""))
+  expect screen.contains("Sat 12:00 The Dinghy sails at 15:00 ■■■")
+  expect screen.contains("Lost 20 kg on Sat's 300, Avoa to Cawdy Other strays 15 kg")
+}
+
+test "a search is confirmed first, takes an hour, and says what it turned up" {
+  expect screen_after("s2").contains("be in at 13:00?") and screen_after("s2").contains("Sat 12:00")
+  expect screen_after("s2\r").contains("Brill's shed had only other people's bags: 15 kg.")
+  expect screen_after("s3\r").contains("Cawdy's shed had no strays")
+  expect squeezed(screen_after("s2\r\r")).contains("Sat 13:00 The Dinghy sails at 15:00 ■■□")
 }

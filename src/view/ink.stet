@@ -29,3 +29,7 @@ pub fn signed(number: Int) -> Text {
 }
 
 expect [signed(3), signed(0), signed(-3)].join(" ") == "+3 0 -3"
+
+pub fn weights(kgs: [Int]) -> Text { "{kgs.sorted().map(kg => "{kg}").join(", ")} kg" }
+
+expect weights([22, 15]) == "15, 22 kg"

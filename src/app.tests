@@ -1,0 +1,24 @@
+import ./helpers { small_case }
+
+fn after_keys(keys: [Key]) -> App {
+  var app = App.with_case(small_case())
+  for key in keys { app.press(key) }
+  app
+}
+
+test "s offers to search the island in hand, and Esc backs out for free" {
+  expect after_keys([:char('5'), :char('s')]).page == :ordering(:search(:eskay))
+  expect after_keys([:char('s')]).page == :ordering(:wait)
+  app = after_keys([:char('s'), :char('5'), :escape, :enter])
+  expect app.page is :desk and app.case == small_case()
+}
+
+test "the arrows go round the orders" {
+  expect after_keys([:char('w'), :down]).page == :ordering(:search(:avoa))
+  expect after_keys([:char('w'), :up]).page == :ordering(:search(:hask))
+}
+
+test "Enter carries out the order that's chosen" {
+  game = after_keys([:char('s'), :char('5'), :enter]).case.game
+  expect game.is_found and game.now() == clock.today.at(13)
+}

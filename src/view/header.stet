@@ -1,0 +1,31 @@
+// The clock, and what's lost.
+import extra/term_ui as ui
+import /src/cases { Case }
+import /src/clock
+import ./ink { run }
+
+pub fn show(case: Case) {
+  game = case.game
+  ui.row(() => {
+    ink.line([run(" {case.level.title} case {case.number}", ink.strong)])
+    ui.spacer()
+    ink.line([
+      run(clock.day_and_time_text(game.now()), ink.strong),
+      run("   The {case.story.ship} sails at {clock.time_text(game.sails)} "),
+      run("■".repeat(game.hours_left), if game.hours_left > 1 { ink.good } else { ink.bad }),
+      run("{"□".repeat(game.reports.size)} ", ink.faint),
+    ])
+  })
+
+  lost = game.records().suitcase
+  others = game.records().also_missing.map(other => other.kg)
+  ink.line([
+    run(" Lost   ", ink.faint),
+    run("{lost.kg} kg", ink.suitcase),
+    run(" on {clock.day_of(lost.departs).short}'s "),
+    run("{lost.flight}", ink.suitcase),
+    run(", {lost.from.title} to {lost.to.title}"),
+    run("   Other strays ", ink.faint),
+    run(ink.weights(others)),
+  ])
+}
