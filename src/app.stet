@@ -8,7 +8,7 @@ import ./islands { Island }
 
 const rows_per_page = 10
 
-pub type Page = desk | ordering(Order) | report
+pub type Page = desk | ordering(Order) | report | ending
 
 pub type App { pub readonly case: Case, pub readonly desk: Desk, pub readonly page: Page = :desk }
 
@@ -25,6 +25,7 @@ pub fn App.press(edit self, key: Key) {
     :desk => @press_at_desk(key)
     :ordering(order) => @press_in_order(order, key)
     :report => if key is :enter | :escape { @page = :desk }
+    :ending => if key is :escape { @page = :desk }
   }
 }
 
@@ -32,7 +33,7 @@ fn App.press_in_order(edit self, order: Order, key: Key) {
   match key {
     :enter => {
       @case.game.spend_hour(order)
-      @page = :report
+      @page = if @case.game.status() is :searching { :report } else { :ending }
     }
     :escape => @page = :desk
     :up => @page = :ordering(neighbor(order, -1))
@@ -62,12 +63,16 @@ fn App.press_at_desk(edit self, key: Key) {
     :enter => @desk.open_sheet(known)
     :char(' ') => @desk.toggle_mark(known)
     :char('n') => @desk.go_to(known, @case.game.now())
-    :char('s') =>
-      @page = :ordering(if @desk.island is some(island) { :search(island) } else { :wait })
-    :char('w') => @page = :ordering(:wait)
+    :char('s') => @offer(if @desk.island is some(island) { :search(island) } else { :wait })
+    :char('w') => @offer(:wait)
     :char('0') => @desk.choose_island(known, none)
     else => if island_for(key) is some(island) { @desk.choose_island(known, island) }
   }
+}
+
+// Once the case is over there's nothing to order, so the same keys lead back to its ending.
+fn App.offer(edit self, order: Order) {
+  @page = if @case.game.status() is :searching { :ordering(order) } else { :ending }
 }
 
 fn island_for(key: Key) -> Island? {

@@ -22,3 +22,9 @@ test "Enter carries out the order that's chosen" {
   game = after_keys([:char('s'), :char('5'), :enter]).case.game
   expect game.is_found and game.now() == clock.today.at(13)
 }
+
+test "the records can be read after the ending, but no more orders given" {
+  ended = [Key.char('s'), :char('5'), :enter]
+  expect after_keys(ended + [Key.escape]).page is :desk
+  expect after_keys(ended + [Key.escape, :char('w')]).page is :ending
+}

@@ -1,6 +1,7 @@
 // What the screen shows.
 import extra/term_ui as ui
 import ./app { App }
+import ./view/ending
 import ./view/flights
 import ./view/header
 import ./view/ink
@@ -11,29 +12,41 @@ pub fn show(edit app: App) {
   ui.intercept_keys(event => {
     :key(key, :plain) = event else return false
     if key == :char('q') { ui.quit() } else { app.press(key) }
-    true
+
+    // A page of text scrolls by itself, so it has to see these too.
+    key is not :up | :down | :page_up | :page_down | :home | :end
   })
 
   draw(app)
 }
 
 fn draw(app: App) {
-  known = app.case.game.records()
   header.show(app.case)
+  match app.page {
+    :desk => desk_page(app)
+    :ordering(order) => {
+      desk_page(app)
+      orders.dialog(app.case.game, order)
+    }
+    :report => {
+      desk_page(app)
+      orders.report_dialog(app.case.game)
+    }
+    :ending => {
+      ending.page(app.case)
+      ink.key_line([("↑↓", "scroll"), ("Esc", "look over the records"), ("q", "quit")])
+    }
+  }
+}
+
+fn desk_page(app: App) {
+  known = app.case.game.records()
   flights.filters(app.desk, known)
   ui.row(height: :fill, () => {
     flights.list(app.desk, known)
     ui.column(width: :fill, () => sheet.panel(app.desk, known))
   })
 
-  ink.key_line([
-    ("Enter", "open"),
-    ("Space", "mark"),
-    ("n", "now"),
-    ("s", "search"),
-    ("w", "wait"),
-    ("q", "quit"),
-  ])
-  if app.page is :ordering(order) { orders.dialog(app.case.game, order) }
-  if app.page is :report { orders.report_dialog(app.case.game) }
+  search = if app.case.game.status() is :searching { "search" } else { "ending" }
+  ink.key_line([("Enter", "open"), ("Space", "mark"), ("n", "now"), ("s", search), ("q", "quit")])
 }

@@ -64,3 +64,24 @@ test "a search is confirmed first, takes an hour, and says what it turned up" {
   expect screen_after("s3\r").contains("Cawdy's shed had no strays")
   expect squeezed(screen_after("s2\r\r")).contains("Sat 13:00 The Dinghy sails at 15:00 ■■□")
 }
+
+test "a catch is scored, and the suitcase's trail is told" {
+  screen = screen_after("s5\r")
+  for line in [
+    "★★★ Found at the first search!",
+    "Sat 07:01  Flew on 300, Avoa → Brill, landing at 07:21.",
+    "Sat 07:31  Unloaded from 300 a stop early, at Brill.",
+    "Sat 10:01  Left at Brill, as 303 was overweight.",
+    "Sat 11:01  Flew on 304, Brill → Dunna → Eskay, landing at 11:51.",
+    "Sat 13:00  Your search of Eskay ended.",
+  ] {
+    expect screen.contains(line)
+  }
+
+  expect screen_after("s1\r\rs3\r").contains("★★☆")
+}
+
+test "the ship sails after the last hour, and the trail shows what was missed" {
+  screen = screen_after("w\r\rs5\r\rs5\r")
+  expect screen.contains("The Dinghy has sailed.") and screen.contains("Flew on 305, Eskay → Cawdy")
+}
