@@ -8,9 +8,13 @@ import ./islands { Island }
 
 const rows_per_page = 10
 
-pub type Page = desk | ordering(Order) | report | ending
+pub type Page = case_file | handbook | desk | ordering(Order) | report | ending
 
-pub type App { pub readonly case: Case, pub readonly desk: Desk, pub readonly page: Page = :desk }
+pub type App {
+  pub readonly case: Case,
+  pub readonly desk: Desk,
+  pub readonly page: Page = :case_file,
+}
 
 pub fn App.with_case(take case: Case) -> App {
   App { desk: Desk.new(clock.day_of(case.game.records().suitcase.departs)), case }
@@ -22,6 +26,11 @@ pub fn App.press(edit self, key: Key) {
   claim old @case.game.hours_left - 1 <= @case.game.hours_left
 
   match @page {
+    :case_file | :handbook => if key is :enter | :escape {
+      @page = :desk
+    } else {
+      @pick_up_paper(key)
+    }
     :desk => @press_at_desk(key)
     :ordering(order) => @press_in_order(order, key)
     :report => if key is :enter | :escape { @page = :desk }
@@ -65,9 +74,15 @@ fn App.press_at_desk(edit self, key: Key) {
     :char('n') => @desk.go_to(known, @case.game.now())
     :char('s') => @offer(if @desk.island is some(island) { :search(island) } else { :wait })
     :char('w') => @offer(:wait)
+    :char('c' | 'h' | '?') => @pick_up_paper(key)
     :char('0') => @desk.choose_island(known, none)
     else => if island_for(key) is some(island) { @desk.choose_island(known, island) }
   }
+}
+
+fn App.pick_up_paper(edit self, key: Key) {
+  if key is :char('c') { @page = :case_file }
+  if key is :char('h' | '?') { @page = :handbook }
 }
 
 // Once the case is over there's nothing to order, so the same keys lead back to its ending.

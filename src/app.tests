@@ -2,6 +2,7 @@ import ./helpers { small_case }
 
 fn after_keys(keys: [Key]) -> App {
   var app = App.with_case(small_case())
+  app.press(:enter)  // This puts the case file away.
   for key in keys { app.press(key) }
   app
 }

@@ -6,6 +6,7 @@ import ./view/flights
 import ./view/header
 import ./view/ink
 import ./view/orders
+import ./view/papers
 import ./view/sheet
 
 pub fn show(edit app: App) {
@@ -23,6 +24,14 @@ pub fn show(edit app: App) {
 fn draw(app: App) {
   header.show(app.case)
   match app.page {
+    :case_file => {
+      papers.case_file(app.case)
+      ink.key_line([("Enter", "to the records"), ("h", "handbook: how to play"), ("q", "quit")])
+    }
+    :handbook => {
+      papers.handbook()
+      ink.key_line([("Enter", "to the records"), ("c", "case file"), ("q", "quit")])
+    }
     :desk => desk_page(app)
     :ordering(order) => {
       desk_page(app)
@@ -48,5 +57,13 @@ fn desk_page(app: App) {
   })
 
   search = if app.case.game.status() is :searching { "search" } else { "ending" }
-  ink.key_line([("Enter", "open"), ("Space", "mark"), ("n", "now"), ("s", search), ("q", "quit")])
+  ink.key_line([
+    ("Enter", "open"),
+    ("Space", "mark"),
+    ("n", "now"),
+    ("s", search),
+    ("c", "case"),
+    ("h", "handbook"),
+    ("q", "quit"),
+  ])
 }

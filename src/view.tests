@@ -3,9 +3,10 @@ import ./helpers { small_case }
 
 const down = "\x1b[B"
 
+// The keys are typed once the case file has been put away.
 fn screen_after(keys: Str) -> Text {
   var app = App.with_case(small_case()), session = ui.Session.new((80, 24))
-  session.send_keys(keys)
+  session.send_keys("\r{keys}")
   frame = session.render((edit provider) => with ui.View = edit provider { show(edit app) })
   frame.text()
 }
@@ -84,4 +85,19 @@ test "a catch is scored, and the suitcase's trail is told" {
 test "the ship sails after the last hour, and the trail shows what was missed" {
   screen = screen_after("w\r\rs5\r\rs5\r")
   expect screen.contains("The Dinghy has sailed.") and screen.contains("Flew on 305, Eskay → Cawdy")
+}
+
+test "the case file has the missing bags, and every crew's habits" {
+  screen = squeezed(screen_after("c"))
+  expect screen.contains("Mr Test's red suitcase, 20 kg, was checked in for flight 300, Sat 07:01")
+  expect screen.contains("15 kg, from flight 301, Sat 08:01, Avoa to Cawdy")
+  expect screen.contains("2 Brill only on planes heading east hasty crew")
+  expect screen.contains("8 Hask on the very next plane out")
+}
+
+test "the handbook fits on one screen, and opens from the desk or the case file" {
+  keys = each("h", "?", "ch")
+  expect screen_after(keys).contains("misses its flight")
+  expect screen_after(keys).contains("wait for a sheet.")
+  expect screen_after("{keys}\r").contains("Flights, 1 of 9")
 }

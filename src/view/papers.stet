@@ -1,0 +1,91 @@
+// The case file and the handbook. Between them they show every habit that can move a bag, so a
+// change to handling.stet or habits.stet needs one here too.
+import extra/term_ui as ui
+import /src/cases { Case }
+import /src/clock
+import /src/islands { Island }
+import /src/records { Booking }
+import ./ink { run }
+
+pub fn case_file(case: Case) {
+  (story, known) = (case.story, case.game.records())
+  sheet_of_paper("Case file", () => {
+    ui.styled_text([
+      run("{story.owner}'s {story.look} suitcase, "),
+      run("{known.suitcase.kg} kg", ink.suitcase),
+      run(", was checked in for "),
+      run(trip_text(known.suitcase), ink.suitcase),
+      run(
+        ". It never arrived. Open that flight's sheets to see where it came off, and follow it from there."
+      ),
+    ])
+
+    ui.column(() => {
+      ui.label("The only other bags astray", style: ink.strong)
+      for other in known.also_missing.sorted_by(booking => booking.kg) {
+        twin = if other.kg == known.suitcase.kg { "  The same weight!" } else { "" }
+        ink.line([run("{other.kg} kg, from {trip_text(other)}"), run(twin, ink.bad)])
+      }
+    })
+
+    ui.column(() => {
+      ui.label("How each island sends strays out of its shed", style: ink.strong)
+      for island in Island.all {
+        crew = known.crews.at(island)
+        ink.line([
+          run("{island.number()}", ink.key),
+          run(" {island.title.pad_end(7)}{crew.habit.wording.pad_end(35)}"),
+          run(if crew.is_hasty { "hasty crew" } else { "" }, ink.bad),
+        ])
+      }
+    })
+  })
+}
+
+fn trip_text(booking: Booking) -> Text {
+  "flight {booking.flight}, {clock.day_and_time_text(booking.departs)}, {booking.from.title} to {booking.to.title}"
+}
+
+const handbook_entries = [
+  (
+    "Strays",
+    "A bag that misses its flight lies in that island's shed until a plane leaves that suits the crew. It's then tagged to that flight's last stop, and goes into the shed there. Leg 1/3 starts a flight, and 3/3 ends it.",
+  ),
+  (
+    "Weight",
+    "At any stop, an overweight plane leaves bags behind until it fits: strays before booked bags, and the heaviest first.",
+  ),
+  (
+    "Haste",
+    "A hasty crew sometimes unloads a bag that's aboard for the very next stop. Whatever comes off a plane reaches the shed as that plane leaves.",
+  ),
+  (
+    "Sheets",
+    "They never lie. A difference of -1 -20 is a booked 20 kg bag that isn't aboard, and +2 +37 is two strays that weigh 37 kg between them.",
+  ),
+  (
+    "Searches",
+    "Reading is free. A search takes an hour, and finds what's in the shed as that hour ends, so look ahead at the flights that are due. No case needs a guess, but you may have to wait for a sheet.",
+  ),
+]
+
+pub fn handbook() {
+  sheet_of_paper(
+    "Baggage handbook",
+    () => for (topic, rule) in handbook_entries {
+      ui.row(() => {
+        ui.label(topic, style: ink.suitcase, width: :fixed(10))
+        ui.text(rule, width: :fill)
+      })
+    },
+  )
+}
+
+fn sheet_of_paper(title: Str, children: fn()) {
+  ui.panel(
+    title,
+    height: :fill,
+    padding: (1, 0),
+    () => ui.scroll(title, () => ui.column(gap: 1, children)),
+  )
+}
