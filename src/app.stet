@@ -1,14 +1,21 @@
 // The state of the program, and what each key does. The view only reads it.
 import extra/tui { Key }
 import ./cases { Case }
-import ./clock
+import ./clock { Minute }
 import ./desk { Desk }
 import ./game { Order }
 import ./islands { Island }
 
 const rows_per_page = 10
 
-pub type Page = case_file | handbook | desk | ordering(Order) | report | ending
+pub type Page =
+  | case_file
+  | handbook
+  | desk
+  | ordering(Order)
+  | passing(Order, Size)  // A replay of the hour that was just spent, this many minutes in.
+  | report
+  | ending
 
 pub type App {
   pub readonly case: Case,
@@ -33,16 +40,35 @@ pub fn App.press(edit self, key: Key) {
     }
     :desk => @press_at_desk(key)
     :ordering(order) => @press_in_order(order, key)
+    :passing(_, _) => @end_replay()
     :report => if key is :enter | :escape { @page = :desk }
     :ending => if key is :escape { @page = :desk }
   }
+}
+
+// Moves the replay on by a minute.
+pub fn App.tick(edit self) {
+  claim @case == old @case
+
+  :passing(order, minutes) = @page else return
+  if minutes < clock.hour { @page = :passing(order, minutes + 1) } else { @end_replay() }
+}
+
+fn App.end_replay(edit self) {
+  @page = if @case.game.status() is :searching { :report } else { :ending }
+}
+
+// The time that the screen shows, which is behind the game's during a replay.
+pub fn App.shown_time(self) -> Minute {
+  now = @case.game.now()
+  if @page is :passing(_, minutes) { now - clock.hour + minutes } else { now }
 }
 
 fn App.press_in_order(edit self, order: Order, key: Key) {
   match key {
     :enter => {
       @case.game.spend_hour(order)
-      @page = if @case.game.status() is :searching { :report } else { :ending }
+      @page = :passing(order, 0)
     }
     :escape => @page = :desk
     :up => @page = :ordering(neighbor(order, -1))

@@ -25,7 +25,7 @@ test "Enter carries out the order that's chosen" {
 }
 
 test "the records can be read after the ending, but no more orders given" {
-  ended = [Key.char('s'), :char('5'), :enter]
+  ended = [Key.char('s'), :char('5'), :enter, :enter]
   expect after_keys(ended + [Key.escape]).page is :desk
   expect after_keys(ended + [Key.escape, :char('w')]).page is :ending
 }

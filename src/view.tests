@@ -1,7 +1,9 @@
 // A Session runs the view with no terminal, on the small case in helpers.tests.
 import ./helpers { small_case }
+import ./islands { Island }
 
 const down = "\x1b[B"
+const go = "\r\r"  // Confirms an order, and skips its replay.
 
 // The keys are typed once the case file has been put away.
 fn screen_after(keys: Str) -> Text {
@@ -61,13 +63,13 @@ test "the header has the time, the sailing and what's lost" {
 
 test "a search is confirmed first, takes an hour, and says what it turned up" {
   expect screen_after("s2").contains("be in at 13:00?") and screen_after("s2").contains("Sat 12:00")
-  expect screen_after("s2\r").contains("Brill's shed had only other people's bags: 15 kg.")
-  expect screen_after("s3\r").contains("Cawdy's shed had no strays")
-  expect squeezed(screen_after("s2\r\r")).contains("Sat 13:00 The Dinghy sails at 15:00 ■■□")
+  expect screen_after("s2{go}").contains("Brill's shed had only other people's bags: 15 kg.")
+  expect screen_after("s3{go}").contains("Cawdy's shed had no strays")
+  expect squeezed(screen_after("s2{go}\r")).contains("Sat 13:00 The Dinghy sails at 15:00 ■■□")
 }
 
 test "a catch is scored, and the suitcase's trail is told" {
-  screen = screen_after("s5\r")
+  screen = screen_after("s5{go}")
   for line in [
     "★★★ Found at the first search!",
     "Sat 07:01  Flew on 300, Avoa → Brill, landing at 07:21.",
@@ -79,11 +81,11 @@ test "a catch is scored, and the suitcase's trail is told" {
     expect screen.contains(line)
   }
 
-  expect screen_after("s1\r\rs3\r").contains("★★☆")
+  expect screen_after("s1{go}\rs3{go}").contains("★★☆")
 }
 
 test "the ship sails after the last hour, and the trail shows what was missed" {
-  screen = screen_after("w\r\rs5\r\rs5\r")
+  screen = screen_after("w{go}\rs5{go}\rs5{go}")
   expect screen.contains("The Dinghy has sailed.") and screen.contains("Flew on 305, Eskay → Cawdy")
 }
 
@@ -100,4 +102,28 @@ test "the handbook fits on one screen, and opens from the desk or the case file"
   expect screen_after(keys).contains("misses its flight")
   expect screen_after(keys).contains("wait for a sheet.")
   expect screen_after("{keys}\r").contains("Flights, 1 of 9")
+}
+
+test "the chart has every island" {
+  screen = screen_after("")
+  for island in Island.all {
+    // The other one is in the filter. A row such as "1/1 Avoa" doesn't count.
+    label = "{island.number()} {island.title}"
+    expect screen.count(label) - screen.count("/{label}") == 2
+  }
+}
+
+test "the hour is replayed on the chart, and then the report comes by itself" {
+  var app = App.with_case(small_case()), session = ui.Session.new((80, 24)), screens = List<Text>()
+  session.send_keys("\rs2\r")
+  for _ in 0..65 {
+    screens.push(
+      session.render((edit provider) => with ui.View = edit provider { show(edit app) }).text()
+    )
+    session.advance(40ms)
+  }
+
+  expect screens[10].contains("Brill is searching") and not screens[10].contains("306►")
+  expect screens[30].contains("Sat 12:30") and screens[30].contains("306►")
+  expect screens[64].contains("Brill's shed had") and app.case.game.hours_left == 2
 }

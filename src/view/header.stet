@@ -1,16 +1,16 @@
 // The clock, and what's lost.
 import extra/term_ui as ui
 import /src/cases { Case }
-import /src/clock
+import /src/clock { Minute }
 import ./ink { run }
 
-pub fn show(case: Case) {
+pub fn show(case: Case, time: Minute) {
   game = case.game
   ui.row(() => {
     ink.line([run(" {case.level.title} case {case.number}", ink.strong)])
     ui.spacer()
     ink.line([
-      run(clock.day_and_time_text(game.now()), ink.strong),
+      run(clock.day_and_time_text(time), ink.strong),
       run("   The {case.story.ship} sails at {clock.time_text(game.sails)} "),
       run("■".repeat(game.hours_left), if game.hours_left > 1 { ink.good } else { ink.bad }),
       run("{"□".repeat(game.reports.size)} ", ink.faint),

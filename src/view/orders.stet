@@ -35,9 +35,7 @@ pub fn report_dialog(game: Game) {
   ui.dialog("report", clock.time_text(report.ended), width: :fixed(56), gap: 1, () => {
     ui.column(gap: 1, padding: (1, 0), () => {
       ui.text(report_text(report))
-      ui.text(
-        "There are new sheets to read. The ship sails in {game.hours_left.with_noun("hour", "hours")}."
-      )
+      ui.text("New sheets are in. The ship sails in {game.hours_left.with_noun("hour", "hours")}.")
     })
 
     ink.key_line([("Enter", "back to the records")])
