@@ -1,122 +1,47 @@
-// The state of the program, and what each key does. The view only reads it.
+// The whole program's state: the title screen, and the case that's being played.
+import random { Rng }
 import extra/tui { Key }
 import ./cases { Case }
-import ./clock { Minute }
-import ./desk { Desk }
-import ./game { Order }
-import ./islands { Island }
+import ./levels { Level }
+import ./play { Play }
 
-const rows_per_page = 10
-
-pub type Page =
-  | case_file
-  | handbook
-  | desk
-  | ordering(Order)
-  | passing(Order, Size)  // A replay of the hour that was just spent, this many minutes in.
-  | report
-  | ending
-
+// `level` and `number` name the case that the title screen offers.
 pub type App {
-  pub readonly case: Case,
-  pub readonly desk: Desk,
-  pub readonly page: Page = :case_file,
+  pub readonly level: Level,
+  pub readonly number: Size,
+  pub readonly play: Play? = none,
+  rng: Rng,
 }
 
-pub fn App.with_case(take case: Case) -> App {
-  App { desk: Desk.new(clock.day_of(case.game.records().suitcase.departs)), case }
+pub fn App.new(level: Level, number: Size?, seed: Int) -> App {
+  var rng = random.new(seed)
+  first = number else draw_number(edit rng)
+  App { level, number: first, rng }
 }
+
+fn draw_number(edit rng: Rng) -> Size { rng.between(1, cases.numbers_drawn) }
 
 pub fn App.press(edit self, key: Key) {
-  // Reading is free. Only confirming an order changes the case, and that takes one hour at most.
-  claim if not (old @page is :ordering(_) and key is :enter) { @case == old @case }
-  claim old @case.game.hours_left - 1 <= @case.game.hours_left
-
-  match @page {
-    :case_file | :handbook => if key is :enter | :escape {
-      @page = :desk
-    } else {
-      @pick_up_paper(key)
-    }
-    :desk => @press_at_desk(key)
-    :ordering(order) => @press_in_order(order, key)
-    :passing(_, _) => @end_replay()
-    :report => if key is :enter | :escape { @page = :desk }
-    :ending => if key is :escape { @page = :desk }
+  edit play = @play else return @press_on_title(key)
+  if play.page is :ending and key is :char('n') {
+    @play = none
+    @number = draw_number(edit @rng)
+  } else {
+    play.press(key)
   }
 }
 
-// Moves the replay on by a minute.
+fn App.press_on_title(edit self, key: Key) {
+  match key {
+    :up => @level = Level.all[max(Int(@level) - 1, 0)]
+    :down => @level = Level.all[min(Int(@level) + 1, Level.all.size - 1)]
+    :enter => @open(cases.deal(@level, @number))
+    else => {}
+  }
+}
+
+pub fn App.open(edit self, take case: Case) { @play = Play.new(case) }
+
 pub fn App.tick(edit self) {
-  claim @case == old @case
-
-  :passing(order, minutes) = @page else return
-  if minutes < clock.hour { @page = :passing(order, minutes + 1) } else { @end_replay() }
-}
-
-fn App.end_replay(edit self) {
-  @page = if @case.game.status() is :searching { :report } else { :ending }
-}
-
-// The time that the screen shows, which is behind the game's during a replay.
-pub fn App.shown_time(self) -> Minute {
-  now = @case.game.now()
-  if @page is :passing(_, minutes) { now - clock.hour + minutes } else { now }
-}
-
-fn App.press_in_order(edit self, order: Order, key: Key) {
-  match key {
-    :enter => {
-      @case.game.spend_hour(order)
-      @page = :passing(order, 0)
-    }
-    :escape => @page = :desk
-    :up => @page = :ordering(neighbor(order, -1))
-    :down => @page = :ordering(neighbor(order, 1))
-    :char('w') => @page = :ordering(:wait)
-    else => if island_for(key) is some(island) { @page = :ordering(:search(island)) }
-  }
-}
-
-fn neighbor(order: Order, steps: Int) -> Order {
-  orders = Island.all.map(island => Order.search(island)) + [Order.wait]
-  at = orders.find(order) else panic("every order is listed")
-  orders[(at + steps).floor_mod(orders.size)]
-}
-
-fn App.press_at_desk(edit self, key: Key) {
-  known = @case.game.records()
-  match key {
-    :up => @desk.move_by(known, -1)
-    :down => @desk.move_by(known, 1)
-    :page_up => @desk.move_by(known, -rows_per_page)
-    :page_down => @desk.move_by(known, rows_per_page)
-    :home => @desk.move_by(known, -known.legs.size)
-    :end => @desk.move_by(known, known.legs.size)
-    :left => @desk.turn_day(known, -1)
-    :right => @desk.turn_day(known, 1)
-    :enter => @desk.open_sheet(known)
-    :char(' ') => @desk.toggle_mark(known)
-    :char('n') => @desk.go_to(known, @case.game.now())
-    :char('s') => @offer(if @desk.island is some(island) { :search(island) } else { :wait })
-    :char('w') => @offer(:wait)
-    :char('c' | 'h' | '?') => @pick_up_paper(key)
-    :char('0') => @desk.choose_island(known, none)
-    else => if island_for(key) is some(island) { @desk.choose_island(known, island) }
-  }
-}
-
-fn App.pick_up_paper(edit self, key: Key) {
-  if key is :char('c') { @page = :case_file }
-  if key is :char('h' | '?') { @page = :handbook }
-}
-
-// Once the case is over there's nothing to order, so the same keys lead back to its ending.
-fn App.offer(edit self, order: Order) {
-  @page = if @case.game.status() is :searching { :ordering(order) } else { :ending }
-}
-
-fn island_for(key: Key) -> Island? {
-  :char(typed) = key else return none
-  Island.all.get(Int(try typed.to_digit(10)) - 1)
+  if edit @play is some(play) { play.tick() }
 }

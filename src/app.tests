@@ -1,31 +1,16 @@
-import ./helpers { small_case }
-
-fn after_keys(keys: [Key]) -> App {
-  var app = App.with_case(small_case())
-  app.press(:enter)  // This puts the case file away.
-  for key in keys { app.press(key) }
-  app
+test "Enter deals the case that's chosen, and the arrows stop at the ends" {
+  var app = App.new(:trainee, 42, 0)
+  for key in [Key.up, :down, :down, :down, :up, :enter] { app.press(key) }
+  expect app.play?.case == cases.deal(:agent, 42)
 }
 
-test "s offers to search the island in hand, and Esc backs out for free" {
-  expect after_keys([:char('5'), :char('s')]).page == :ordering(:search(:eskay))
-  expect after_keys([:char('s')]).page == :ordering(:wait)
-  app = after_keys([:char('s'), :char('5'), :escape, :enter])
-  expect app.page is :desk and app.case == small_case()
-}
+test "n leads to a new case, but only from an ending" {
+  var app = App.new(:trainee, 42, 0)
+  for key in [Key.enter, :enter, :char('n')] { app.press(key) }
+  while app.play?.page != :ending {
+    for key in [Key.enter, :char('w'), :enter, :enter] { app.press(key) }
+  }
 
-test "the arrows go round the orders" {
-  expect after_keys([:char('w'), :down]).page == :ordering(:search(:avoa))
-  expect after_keys([:char('w'), :up]).page == :ordering(:search(:hask))
-}
-
-test "Enter carries out the order that's chosen" {
-  game = after_keys([:char('s'), :char('5'), :enter]).case.game
-  expect game.is_found and game.now() == clock.today.at(13)
-}
-
-test "the records can be read after the ending, but no more orders given" {
-  ended = [Key.char('s'), :char('5'), :enter, :enter]
-  expect after_keys(ended + [Key.escape]).page is :desk
-  expect after_keys(ended + [Key.escape, :char('w')]).page is :ending
+  app.press(:char('n'))
+  expect app.play is none and app.level is :trainee and app.number != 42
 }

@@ -1,4 +1,4 @@
-// suitcase
+// suitcase [--level LEVEL] [--case NUMBER]
 //
 // Plays The Wandering Suitcase on the terminal.
 import cli
@@ -7,11 +7,16 @@ import screen_io { ScreenIo }
 import terminal
 import extra/term_ui as ui
 import ./app { App }
-import ./cases
+import ./levels { Level }
 import ./view
 
 // Search an island airline's load sheets for a lost bag.
-data Options is cli.Cli {}
+data Options {
+  level: Level = :trainee,  // the level to offer first
+  number: Size?,            // play this case, and not a random one
+}
+
+Options is cli.Cli { level as "--level", number as "--case NUMBER" }
 
 // How long the program has to finish after a signal such as SIGTERM.
 const time_to_stop = 5s
@@ -19,9 +24,11 @@ const time_to_stop = 5s
 // Takes over the terminal, runs the view until it ends, and then puts the terminal back.
 fn run_on_screen(edit app: App) -> ui.Ending {
   (ending, received) = terminal.full_screen(time_to_stop, screen => with ScreenIo = screen.io() {
-    ui.run(edit app, (edit draft, edit provider) => with ui.View = edit provider {
-      view.show(edit draft)
-    })
+    ui.run(
+      edit app,
+      ui.Options { uses_mouse: false, uses_alt: false },
+      (edit draft, edit provider) => with ui.View = edit provider { view.show(edit draft) },
+    )
   })
 
   // If a signal stopped the program, it exits by that signal once main has returned.
@@ -30,8 +37,8 @@ fn run_on_screen(edit app: App) -> ui.Ending {
 }
 
 fn main() -> u8 {
-  _ = cli.read<Options>("suitcase") catch e { return cli.report(e) }
-  var app = App.with_case(cases.deal(:agent, 1))
+  options = cli.read<Options>("suitcase") catch e { return cli.report(e) }
+  var app = App.new(options.level, options.number, Random.below(Int.max_value()))
   ending = run_on_screen(edit app) catch e {
     return io.report(1, "suitcase: can't use the terminal: {e}")
   }

@@ -13,6 +13,7 @@ with Env = FakeEnv.new(),
 test "q quits, and the terminal is put back" {
   // If the q were lost, the program would rightly keep running.
   run_as_written()
+  Stdin.after(1s, "\r")
   Stdin.after(2s, "q")
   expect main() == 0 and Terminal.mode is :normal
   expect Stdout.out.contains("Case file")
@@ -34,4 +35,18 @@ test "the terminal is put back after SIGTERM" {
 test "it says so if there's no terminal" {
   Terminal.attached = false
   expect main() == 1 and Log.lines.any(line => line.contains("can't use the terminal"))
+}
+
+test "the command line picks the case" {
+  run_as_written()
+  Env.arguments = ["--level", "chief", "--case", "77"]
+  Stdin.after(1s, "\r")
+  Stdin.after(2s, "q")
+  expect main() == 0 and Stdout.out.contains("Chief case 77")
+}
+
+test "a level or a number that can't be one is refused" {
+  run_as_written()
+  Env.arguments = if each(true, false) { ["--level", "pilot"] } else { ["--case", "-1"] }
+  expect main() == 2
 }

@@ -1,6 +1,7 @@
-// What the screen shows.
+// What the screen shows. Keys go to the App, and the pages in view/ only read it.
 import extra/term_ui as ui
 import ./app { App }
+import ./play { Play }
 import ./view/chart
 import ./view/ending
 import ./view/flights
@@ -9,6 +10,7 @@ import ./view/ink
 import ./view/orders
 import ./view/papers
 import ./view/sheet
+import ./view/title
 
 const time_per_replayed_minute = 40ms
 
@@ -21,25 +23,28 @@ pub fn show(edit app: App) {
     key is not :up | :down | :page_up | :page_down | :home | :end
   })
 
-  if app.page is :passing(_, _) and ui.every("replay", time_per_replayed_minute) { app.tick() }
-  draw(app)
+  if app.play?.page is some(:passing(_, _)) and ui.every("replay", time_per_replayed_minute) {
+    app.tick()
+  }
+
+  if app.play is some(play) { draw(play) } else { title.page(app.level, app.number) }
 }
 
-fn draw(app: App) {
-  header.show(app.case, app.shown_time())
-  match app.page {
+fn draw(play: Play) {
+  header.show(play.case, play.shown_time())
+  match play.page {
     :case_file => {
-      papers.case_file(app.case)
+      papers.case_file(play.case)
       ink.key_line([("Enter", "to the records"), ("h", "handbook: how to play"), ("q", "quit")])
     }
     :handbook => {
       papers.handbook()
       ink.key_line([("Enter", "to the records"), ("c", "case file"), ("q", "quit")])
     }
-    :desk => desk_page(app)
+    :desk => desk_page(play)
     :ordering(order) => {
-      desk_page(app)
-      orders.dialog(app.case.game, order)
+      desk_page(play)
+      orders.dialog(play.case.game, order)
     }
     :passing(order, _) => {
       searched = if order is :search(island) { island } else { none }
@@ -49,32 +54,37 @@ fn draw(app: App) {
         "Waiting"
       }
 
-      chart.of_traffic(title, app.case.game.records().legs, app.shown_time(), searched)
+      chart.of_traffic(title, play.case.game.records().legs, play.shown_time(), searched)
       ink.key_line([("Enter", "skip")])
     }
     :report => {
-      desk_page(app)
-      orders.report_dialog(app.case.game)
+      desk_page(play)
+      orders.report_dialog(play.case.game)
     }
     :ending => {
-      ending.page(app.case)
-      ink.key_line([("↑↓", "scroll"), ("Esc", "look over the records"), ("q", "quit")])
+      ending.page(play.case)
+      ink.key_line([
+        ("n", "new case"),
+        ("↑↓", "scroll"),
+        ("Esc", "look over the records"),
+        ("q", "quit"),
+      ])
     }
   }
 }
 
-fn desk_page(app: App) {
-  known = app.case.game.records()
-  flights.filters(app.desk, known)
+fn desk_page(play: Play) {
+  known = play.case.game.records()
+  flights.filters(play.desk, known)
   ui.row(height: :fill, () => {
-    flights.list(app.desk, known)
+    flights.list(play.desk, known)
     ui.column(width: :fill, () => {
-      sheet.panel(app.desk, known)
-      chart.of_leg(app.desk.selected_leg(known).map(at => known.legs[at]), app.desk.island)
+      sheet.panel(play.desk, known)
+      chart.of_leg(play.desk.selected_leg(known).map(at => known.legs[at]), play.desk.island)
     })
   })
 
-  search = if app.case.game.status() is :searching { "search" } else { "ending" }
+  search = if play.case.game.status() is :searching { "search" } else { "ending" }
   ink.key_line([
     ("Enter", "open"),
     ("Space", "mark"),

@@ -5,9 +5,15 @@ import ./islands { Island }
 const down = "\x1b[B"
 const go = "\r\r"  // Confirms an order, and skips its replay.
 
+fn small_app() -> App {
+  var app = App.new(:trainee, 1, 0)
+  app.open(small_case())
+  app
+}
+
 // The keys are typed once the case file has been put away.
 fn screen_after(keys: Str) -> Text {
-  var app = App.with_case(small_case()), session = ui.Session.new((80, 24))
+  var app = small_app(), session = ui.Session.new((80, 24))
   session.send_keys("\r{keys}")
   frame = session.render((edit provider) => with ui.View = edit provider { show(edit app) })
   frame.text()
@@ -114,7 +120,7 @@ test "the chart has every island" {
 }
 
 test "the hour is replayed on the chart, and then the report comes by itself" {
-  var app = App.with_case(small_case()), session = ui.Session.new((80, 24)), screens = List<Text>()
+  var app = small_app(), session = ui.Session.new((80, 24)), screens = List<Text>()
   session.send_keys("\rs2\r")
   for _ in 0..65 {
     screens.push(
@@ -125,5 +131,12 @@ test "the hour is replayed on the chart, and then the report comes by itself" {
 
   expect screens[10].contains("Brill is searching") and not screens[10].contains("306►")
   expect screens[30].contains("Sat 12:30") and screens[30].contains("306►")
-  expect screens[64].contains("Brill's shed had") and app.case.game.hours_left == 2
+  expect screens[64].contains("Brill's shed had") and app.play?.case.game.hours_left == 2
+}
+
+test "the title screen offers the levels" {
+  var app = App.new(:trainee, 42, 0), session = ui.Session.new((80, 24))
+  screen = session.render((edit provider) => with ui.View = edit provider { show(edit app) }).text()
+  expect screen.contains("3 hours, 4 days of records, 4 other strays (one a twin)")
+  expect screen.contains("open case 42")
 }

@@ -29,6 +29,8 @@ fn main() {
   :started(child) = exec.start(program, options) else panic("it didn't start")
   terminal = Exec.stream(child, :input) else panic("it has no terminal")
   var screen = tui.Pane.new(80, 24, 0)
+  wait_for(terminal, edit screen, "W A N D E R I N G")
+  terminal.add("\r".bytes)
   wait_for(terminal, edit screen, "Case file")
   terminal.add("\r".bytes)
   wait_for(terminal, edit screen, "Flights")

@@ -1,0 +1,122 @@
+// One case as the player sees it: the page that's open, and what each key does there.
+import extra/tui { Key }
+import ./cases { Case }
+import ./clock { Minute }
+import ./desk { Desk }
+import ./game { Order }
+import ./islands { Island }
+
+const rows_per_page = 10
+
+pub type Page =
+  | case_file
+  | handbook
+  | desk
+  | ordering(Order)
+  | passing(Order, Size)  // A replay of the hour that was just spent, this many minutes in.
+  | report
+  | ending
+
+pub type Play {
+  pub readonly case: Case,
+  pub readonly desk: Desk,
+  pub readonly page: Page = :case_file,
+}
+
+pub fn Play.new(take case: Case) -> Play {
+  Play { desk: Desk.new(clock.day_of(case.game.records().suitcase.departs)), case }
+}
+
+pub fn Play.press(edit self, key: Key) {
+  // Reading is free. Only confirming an order changes the case, and that takes one hour at most.
+  claim if not (old @page is :ordering(_) and key is :enter) { @case == old @case }
+  claim old @case.game.hours_left - 1 <= @case.game.hours_left
+
+  match @page {
+    :case_file | :handbook => if key is :enter | :escape {
+      @page = :desk
+    } else {
+      @pick_up_paper(key)
+    }
+    :desk => @press_at_desk(key)
+    :ordering(order) => @press_in_order(order, key)
+    :passing(_, _) => @end_replay()
+    :report => if key is :enter | :escape { @page = :desk }
+    :ending => if key is :escape { @page = :desk }
+  }
+}
+
+// Moves the replay on by a minute.
+pub fn Play.tick(edit self) {
+  claim @case == old @case
+
+  :passing(order, minutes) = @page else return
+  if minutes < clock.hour { @page = :passing(order, minutes + 1) } else { @end_replay() }
+}
+
+fn Play.end_replay(edit self) {
+  @page = if @case.game.status() is :searching { :report } else { :ending }
+}
+
+// The time that the screen shows, which is behind the game's during a replay.
+pub fn Play.shown_time(self) -> Minute {
+  now = @case.game.now()
+  if @page is :passing(_, minutes) { now - clock.hour + minutes } else { now }
+}
+
+fn Play.press_in_order(edit self, order: Order, key: Key) {
+  match key {
+    :enter => {
+      @case.game.spend_hour(order)
+      @page = :passing(order, 0)
+    }
+    :escape => @page = :desk
+    :up => @page = :ordering(neighbor(order, -1))
+    :down => @page = :ordering(neighbor(order, 1))
+    :char('w') => @page = :ordering(:wait)
+    else => if island_for(key) is some(island) { @page = :ordering(:search(island)) }
+  }
+}
+
+fn neighbor(order: Order, steps: Int) -> Order {
+  orders = Island.all.map(island => Order.search(island)) + [Order.wait]
+  at = orders.find(order) else panic("every order is listed")
+  orders[(at + steps).floor_mod(orders.size)]
+}
+
+fn Play.press_at_desk(edit self, key: Key) {
+  known = @case.game.records()
+  match key {
+    :up => @desk.move_by(known, -1)
+    :down => @desk.move_by(known, 1)
+    :page_up => @desk.move_by(known, -rows_per_page)
+    :page_down => @desk.move_by(known, rows_per_page)
+    :home => @desk.move_by(known, -known.legs.size)
+    :end => @desk.move_by(known, known.legs.size)
+    :left => @desk.turn_day(known, -1)
+    :right => @desk.turn_day(known, 1)
+    :enter => @desk.open_sheet(known)
+    :char(' ') => @desk.toggle_mark(known)
+    :char('n') => @desk.go_to(known, @case.game.now())
+    :char('s') => @offer(if @desk.island is some(island) { :search(island) } else { :wait })
+    :char('w') => @offer(:wait)
+    :char('c' | 'h' | '?') => @pick_up_paper(key)
+    :char('0') => @desk.choose_island(known, none)
+    else => if island_for(key) is some(island) { @desk.choose_island(known, island) }
+  }
+}
+
+fn Play.pick_up_paper(edit self, key: Key) {
+  if key is :char('c') { @page = :case_file }
+  if key is :char('h' | '?') { @page = :handbook }
+}
+
+// Once the case is over there's nothing to order, so the same keys lead back to its ending.
+fn Play.offer(edit self, order: Order) {
+  @page = if @case.game.status() is :searching { :ordering(order) } else { :ending }
+}
+
+fn island_for(key: Key) -> Island? {
+  :char(typed) = key else return none
+  Island.all.get(Int(try typed.to_digit(10)) - 1)
+}

@@ -1,0 +1,31 @@
+import ./helpers { small_case }
+
+fn after_keys(keys: [Key]) -> Play {
+  var play = Play.new(small_case())
+  play.press(:enter)  // This puts the case file away.
+  for key in keys { play.press(key) }
+  play
+}
+
+test "s offers to search the island in hand, and Esc backs out for free" {
+  expect after_keys([:char('5'), :char('s')]).page == :ordering(:search(:eskay))
+  expect after_keys([:char('s')]).page == :ordering(:wait)
+  play = after_keys([:char('s'), :char('5'), :escape, :enter])
+  expect play.page is :desk and play.case == small_case()
+}
+
+test "the arrows go round the orders" {
+  expect after_keys([:char('w'), :down]).page == :ordering(:search(:avoa))
+  expect after_keys([:char('w'), :up]).page == :ordering(:search(:hask))
+}
+
+test "Enter carries out the order that's chosen" {
+  game = after_keys([:char('s'), :char('5'), :enter]).case.game
+  expect game.is_found and game.now() == clock.today.at(13)
+}
+
+test "the records can be read after the ending, but no more orders given" {
+  ended = [Key.char('s'), :char('5'), :enter, :enter]
+  expect after_keys(ended + [Key.escape]).page is :desk
+  expect after_keys(ended + [Key.escape, :char('w')]).page is :ending
+}
