@@ -48,6 +48,11 @@ pub fn Airline.run_for(edit self, minutes: Size) {
   // Every plane that's due to leave does.
   claim if @records.legs.get(@records.sheets.size) is some(next) { next.departs >= @now }
 
+  // No bag moves without a departure, and no sheet is ever rewritten.
+  claim if @records.sheets.size == (old @records).sheets.size { @bags == old @bags }
+  claim @records.sheets.first_items((old @records).sheets.size) == (old @records).sheets
+  claim @records.legs == (old @records).legs
+
   @now += minutes
   while @records.legs.get(@records.sheets.size) is some(next) and next.departs < @now {
     @fly_next()
@@ -58,8 +63,7 @@ fn Airline.fly_next(edit self) {
   require @records.sheets.size < @records.legs.size
   require @records.legs[@records.sheets.size].departs < @now
 
-  // The next listed leg is the one that flies, and the sheet that it returns is the one that's
-  // filed.
+  // The next listed leg flies, loaded by its own island's crew, and a true sheet is filed for it.
   spec next = (old @records).legs[(old @records).sheets.size]
   claim before handling.fly(_, flown, crew, _) {
     flown == next and crew == (old @records).crews.by_island[Int(next.from)]
@@ -70,6 +74,7 @@ fn Airline.fly_next(edit self) {
   claim @records.sheets[..@records.sheets.size - 1] == (old @records).sheets
   claim @bags.size == (old @bags).size
   claim @records.sheets.last() is some(filed) and handling.is_true_sheet(filed, old @bags, @bags)
+  claim handling.no_bag_jumps(next, old @bags, @bags)
 
   at = @records.sheets.size
   leg = @records.legs[at]

@@ -52,6 +52,21 @@ pub fn Bag.after(self, leg: Leg, fate: Fate) -> Bag {
   claim if fate is :left_behind | :unloaded_early { result.spot is :shed }
   claim result.kg == @kg
 
+  // A bag rides to the stop on its tag, and one from a shed is tagged to the flight's last stop.
+  claim if fate is :carried and @spot is :counter(tag) | :hold(tag) {
+    result.spot
+      == if tag.to != leg.to { :hold(tag) } else if @is_stray { :shed } else { :collected }
+  }
+
+  claim if fate is :carried and @spot is :shed and @is_stray {
+    result.spot
+      == if leg.to == leg.last_stop {
+        :shed
+      } else {
+        :hold(Tag { flight: leg.flight, to: leg.last_stop })
+      }
+  }
+
   match fate {
     :untouched => self
     :left_behind | :unloaded_early => if @spot is :shed {
@@ -83,17 +98,7 @@ pub fn fly(edit bags: [Bag], leg: Leg, crew: Crew, mistaken: [Size]) -> (Load, L
 
   claim is_true_sheet(result.0, old bags, bags)
   claim result.0.kg <= leg.limit_kg
-
-  // No bag jumps. One that moves was there before the plane left, and arrives when the plane does.
-  claim every i in 0..bags.size {
-    (was, now) = ((old bags)[i], bags[i])
-    if now.island != was.island {
-      was.island == leg.from
-        and was.since < leg.departs
-        and now.island == leg.to
-        and now.since == leg.lands
-    }
-  }
+  claim no_bag_jumps(leg, old bags, bags)
 
   fates = load(bags, leg, crew, mistaken)
   sheet = weigh(bags, fates)
@@ -169,6 +174,18 @@ pub spec fn is_true_sheet(sheet: Load, before: [Bag], after: [Bag]) -> Bool {
     and sheet.pieces == range_list(0, before.size).count(i => after[i].island != before[i].island)
     and sheet.kg == range_list(0, before.size)
       .sum(i => if after[i].island != before[i].island { before[i].kg } else { 0 })
+}
+
+// A bag that moves was there before the plane left, and arrives where and when the plane does.
+pub spec fn no_bag_jumps(leg: Leg, before: [Bag], after: [Bag]) -> Bool {
+  before.size == after.size and every i in 0..before.size {
+    if after[i].island != before[i].island {
+      before[i].island == leg.from
+        and before[i].since < leg.departs
+        and after[i].island == leg.to
+        and after[i].since == leg.lands
+    }
+  }
 }
 
 spec fn kg_aboard(bags: [Bag], fates: [Fate]) -> Int {
