@@ -1,6 +1,9 @@
 // A Session runs the view with no terminal, on the small case in helpers.tests.
+import ./cases
+import ./clock
 import ./helpers { small_case }
 import ./islands { Island }
+import ./levels { Level }
 
 const down = "\x1b[B"
 const go = "\r\r"  // Confirms an order, and skips its replay.
@@ -11,12 +14,15 @@ fn small_app() -> App {
   app
 }
 
+fn screen_of(edit app: App, edit session: ui.Session, keys: Str) -> Text {
+  session.send_keys(keys)
+  session.render((edit provider) => with ui.View = edit provider { show(edit app) }).text()
+}
+
 // The keys are typed once the case file has been put away.
 fn screen_after(keys: Str) -> Text {
   var app = small_app(), session = ui.Session.new((80, 24))
-  session.send_keys("\r{keys}")
-  frame = session.render((edit provider) => with ui.View = edit provider { show(edit app) })
-  frame.text()
+  screen_of(edit app, edit session, "\r{keys}")
 }
 
 test "a digit narrows the flights to one island" {
@@ -123,9 +129,7 @@ test "the hour is replayed on the chart, and then the report comes by itself" {
   var app = small_app(), session = ui.Session.new((80, 24)), screens = List<Text>()
   session.send_keys("\rs2\r")
   for _ in 0..65 {
-    screens.push(
-      session.render((edit provider) => with ui.View = edit provider { show(edit app) }).text()
-    )
+    screens.push(screen_of(edit app, edit session, ""))
     session.advance(40ms)
   }
 
@@ -136,7 +140,58 @@ test "the hour is replayed on the chart, and then the report comes by itself" {
 
 test "the title screen offers the levels" {
   var app = App.new(:trainee, 42, 0), session = ui.Session.new((80, 24))
-  screen = session.render((edit provider) => with ui.View = edit provider { show(edit app) }).text()
+  screen = screen_of(edit app, edit session, "")
   expect screen.contains("3 hours, 4 days of records, 4 other strays (one a twin)")
   expect screen.contains("open case 42")
+}
+
+// The detective reads the records directly, so a case is only fair if the screen has them all.
+test "every fact that the detective uses is on an 80 by 24 screen" {
+  level = each(Level.all)
+  var app = App.new(level, 5, 0), session = ui.Session.new((80, 24))
+  known = cases.deal(level, 5).game.records()
+  file = squeezed(screen_of(edit app, edit session, "\r").replace("│", ""))
+  for booking in [known.suitcase] + known.also_missing {
+    when = clock.day_and_time_text(booking.departs)
+    expect file.contains("{booking.kg} kg, ")
+    expect file.contains(
+      "flight {booking.flight}, {when}, {booking.from.title} to {booking.to.title}"
+    )
+  }
+
+  for island in Island.all {
+    crew = known.crews.at(island)
+    expect file.contains("{island.title} {crew.habit.wording}")
+    expect file.contains("{island.title} {crew.habit.wording} hasty") == crew.is_hasty
+  }
+
+  _ = screen_of(edit app, edit session, "\r\x1b[D")  // This shows every date.
+  for at, leg in known.legs {
+    screen = squeezed(screen_of(edit app, edit session, if at == 0 { "\r" } else { "{down}\r" }))
+    route = [leg.first_stop.title] + known.legs_of(leg.flight).map(other => other.to.title)
+    expect screen.contains("{clock.day_and_time_text(leg.departs)} {leg.flight} ")
+    expect screen.contains("{leg.from.title} → {leg.to.title} {clock.time_text(leg.lands)}")
+    expect screen.contains(route.join(" → ")) and screen.contains("Limit {leg.limit_kg} ")
+    expect screen.contains("Booked {leg.booked.pieces} {leg.booked.kg} ")
+    if known.sheets.get(at) is some(sheet) {
+      expect screen.contains("Really aboard {sheet.pieces} {sheet.kg} ")
+    } else {
+      expect not screen.contains("Really aboard")
+    }
+  }
+}
+
+const all_keys = [
+  "\r", "\x1b", " ", "0", "1", "5", "8", "9", "c", "h", "n", "s", "w", "é", "\t",
+  "\x1b[A", "\x1b[B", "\x1b[C", "\x1b[D", "\x1b[H", "\x1b[F", "\x1b[5~", "\x1b[6~",
+  "s5\r", "w\r", "w\r\r\r",
+]
+
+test "any keys can be drawn at any size" (choices: List<u8>, columns: u8, rows: u8) {
+  var app = small_app(), session = ui.Session.new((columns, rows % 64))
+  for choice in choices.first_items(40) {
+    session.advance(40ms)
+    _ = screen_of(edit app, edit session, all_keys[choice % all_keys.size])
+    if app.play is some(play) { expect play.shown_time() <= play.case.game.sails }
+  }
 }

@@ -1,11 +1,18 @@
-// Types into the built program, PROGRAM, on a terminal of its own, and checks what it draws.
-//
-// Keep this to starting, a key or two and quitting. Test whole screens with a ui.Session.
+// Wins a case in the built program, PROGRAM, on a terminal of its own. The case was solved by hand
+// from the screen, so this also fails if a change makes a number deal a different case.
 import exec
 import net
-import settings
 import tasks
 import extra/tui
+
+// What to type, and what the screen then shows.
+const steps = [
+  ("", "open case 2027"),
+  ("\r", "Mrs Okafor's battered suitcase"),
+  ("\r4\x1b[F\r", "Dunna → Fenn  18:33  +2 +43"),
+  ("w\r", "The ship sails in 3 hours"),
+  ("\rs5\r", "Found at the first search!"),
+]
 
 // Plays the program's output on `screen`, which is a terminal emulator, until that shows `text`.
 fn wait_for(terminal: net.Conn, edit screen: tui.Pane, text: Str) {
@@ -16,7 +23,7 @@ fn wait_for(terminal: net.Conn, edit screen: tui.Pane, text: Str) {
 }
 
 fn main() {
-  program = settings.program("PROGRAM") else panic("PROGRAM isn't set")
+  program = Env.get("PROGRAM") else panic("PROGRAM isn't set")
   options = exec.Start {
     input: :terminal,
     output: :terminal,
@@ -25,15 +32,15 @@ fn main() {
     input_permit: exec.any_input(),
   }
 
-  // To pass arguments, write "{program} ARG" in place of `program`.
-  :started(child) = exec.start(program, options) else panic("it didn't start")
+  :started(child) =
+    exec.start("{program} --level agent --case 2027", options) else panic("it didn't start")
   terminal = Exec.stream(child, :input) else panic("it has no terminal")
   var screen = tui.Pane.new(80, 24, 0)
-  wait_for(terminal, edit screen, "W A N D E R I N G")
-  terminal.add("\r".bytes)
-  wait_for(terminal, edit screen, "Case file")
-  terminal.add("\r".bytes)
-  wait_for(terminal, edit screen, "Flights")
+  for (keys, expected) in steps {
+    terminal.add(keys.bytes)
+    wait_for(terminal, edit screen, expected)
+  }
+
   terminal.add("q".bytes)
 
   // Read to the end, since it can't end while the terminal's buffer is full.
