@@ -13,3 +13,16 @@ SPEC.md is a short brief, so these were decided here.
 4. Every case can be won from the records, before the ship sails and without guessing.
 5. A search finds the suitcase if it's in that shed when the hour ends, and never otherwise.
 6. I can't see a load sheet before its plane has left.
+
+## Other rules
+- A stray that's left behind in a shed keeps its arrival time, so its two hours there don't start again.
+- A hasty crew unloads about half of the strays that it could. Those slips are fixed when the case is dealt, and nothing that the player does changes where a bag goes.
+- No booked bag goes astray except those in the case file, and those all did before today. Other people's strays are never claimed.
+- In every case the suitcase flies during the first hour, and again in a later one.
+- A careful player can win with two hours to spare as a Trainee, one as an Agent, and perhaps none as Chief.
+- A twin weighs the same as the suitcase. Up to the winning search, the sheets never leave it unclear which is which to someone who follows both.
+- No two planes take off or land in the same minute, and none does on the hour.
+- A catch at the second search earns two stars, and a later one earns one. Waiting costs none.
+- A search that misses gives the weights of the other strays in that shed.
+- An island's filter shows both its departures and, dimmed, its arrivals.
+- Nothing is saved. A level and a case number always give the same case.
