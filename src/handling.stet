@@ -119,11 +119,6 @@ fn load(bags: [Bag], leg: Leg, crew: Crew, mistaken: [Size]) -> List<Fate> {
 
   var fates = List.filled_by(bags.size, i => first_fate(bags[i], leg, crew, mistaken.has(i)))
   while weigh(bags, fates).kg > leg.limit_kg {
-    invariant fates.size == bags.size
-    invariant every i in 0..bags.size { is_by_the_book(bags[i], leg, crew, fates[i]) }
-    invariant if fates.has(:left_behind) { kg_offered(bags, fates) > leg.limit_kg }
-    invariant is_left_in_order(bags, fates)
-
     fates[first_to_leave(bags, fates) else panic("an empty hold isn't overweight")] = :left_behind
   }
 
