@@ -28,9 +28,12 @@ pub fn Play.new(take case: Case) -> Play {
 }
 
 pub fn Play.press(edit self, key: Key) {
-  // Reading is free. Only confirming an order changes the case, and that takes one hour at most.
+  // Reading is free. Only confirming an order changes the case, and that takes exactly one hour.
   claim if not (old @page is :ordering(_) and key is :enter) { @case == old @case }
-  claim old @case.game.hours_left - 1 <= @case.game.hours_left
+  claim if old @page is :ordering(_) and key is :enter {
+    was = (old @case).game
+    @case.game.now() == was.now() + if was.is_found or was.hours_left == 0 { 0 } else { 60 }
+  }
 
   match @page {
     :case_file | :handbook => if key is :enter | :escape {
