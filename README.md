@@ -37,7 +37,7 @@ A catch at the first search earns three stars. The handbook (`h`) has the handli
 Before a case is dealt, a built-in detective plays it with only the player's records and without guessing. The case is thrown away unless the detective wins at its first search.
 
 ## What's only tested
-- That dealing always comes up with a case. slow/every_case.stet deals and wins all 29,997 that can be picked at random, which takes about ten minutes.
+- That dealing always comes up with a case. slow/every_case.stet deals and wins all 29,997 that can be picked at random, which takes several minutes.
 - That the timetable and the booked figures make sense, and that only the bags in the case file go astray.
 - That the detective is right whenever it's sure, and that the screen shows every fact that it uses.
 - The filters, the stars, the trail at the end and the rest of the screen. The handbook's wording is kept in step with the rules by hand.
