@@ -1,26 +1,4 @@
-const easygoing = Crew { habit: :any_plane, is_hasty: false }
-const hasty = Crew { habit: :any_plane, is_hasty: true }
-
-// The middle leg of flight 101, which flies Avoa, Brill, Cawdy, Dunna.
-const middle_leg = Leg {
-  flight: 101,
-  plane: :tern,
-  from: :brill,
-  to: :cawdy,
-  departs: 600,
-  lands: 620,
-  first_stop: :avoa,
-  last_stop: :dunna,
-  limit_kg: 50,
-}
-
-fn stray(kg: Kg) -> Bag {
-  Bag { kg, island: :brill, since: 500, spot: :shed, is_stray: true }
-}
-
-fn passing_through(kg: Kg, to: Island) -> Bag {
-  Bag { kg, island: :brill, since: 590, spot: :hold(Tag { flight: 101, to }), is_stray: false }
-}
+import ./helpers { easygoing, hasty, middle_leg, passing_through, stray }
 
 fn is_sent(bag: Bag, habit: habits.Habit, leg: Leg) -> Bool {
   load([bag], leg, Crew { habit, is_hasty: false }, []) == [Fate.carried]

@@ -9,6 +9,7 @@ import ./cases { Case }
 import ./clock { today }
 import ./game { Game }
 import ./habits { Crew, Crews }
+import ./handling { Bag, Kg, Tag }
 import ./islands { Island }
 import ./records { Booking, Records }
 import ./timetable { Leg }
@@ -66,4 +67,42 @@ pub fn small_airline_at(hours: Int) -> Airline {
 pub fn small_case() -> Case {
   story = cases.Story { owner: "Mr Test", look: "red", ship: "Dinghy", contents: "socks" }
   Case { level: :trainee, number: 1, story, game: Game.new(small_airline_at(12), 3) }
+}
+
+// The rest is for trying one departure by itself.
+
+pub const easygoing = Crew { habit: :any_plane, is_hasty: false }
+pub const hasty = Crew { habit: :any_plane, is_hasty: true }
+
+// The middle leg of flight 101, which flies Avoa, Brill, Cawdy, Dunna.
+pub const middle_leg = Leg {
+  flight: 101,
+  plane: :tern,
+  from: :brill,
+  to: :cawdy,
+  departs: 600,
+  lands: 620,
+  first_stop: :avoa,
+  last_stop: :dunna,
+  limit_kg: 50,
+}
+
+pub fn stray(kg: Kg) -> Bag {
+  Bag { kg, island: :brill, since: 500, spot: :shed, is_stray: true }
+}
+
+pub fn passing_through(kg: Kg, to: Island) -> Bag {
+  Bag { kg, island: :brill, since: 590, spot: :hold(Tag { flight: 101, to }), is_stray: false }
+}
+
+// Returns the bags as they are once this leg has left.
+pub fn flown(
+  bags: [Bag],
+  departing: Leg,
+  crew: Crew = easygoing,
+  mistaken: [Size] = [],
+) -> List<Bag> {
+  var after = copy bags
+  _ = handling.fly(edit after, departing, crew, mistaken)
+  after
 }

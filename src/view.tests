@@ -171,6 +171,10 @@ test "every fact that the detective uses is on an 80 by 24 screen" {
     route = [leg.first_stop.title] + known.legs_of(leg.flight).map(other => other.to.title)
     expect screen.contains("{clock.day_and_time_text(leg.departs)} {leg.flight} ")
     expect screen.contains("{leg.from.title} → {leg.to.title} {clock.time_text(leg.lands)}")
+    hop = route.find(leg.to.title) else panic("a leg is on its flight's route")
+    expect screen.contains("{leg.flight} {hop}/{route.size - 1} {leg.from.title} ")
+    heading = if leg.from.title < leg.to.title { "east" } else { "west" }
+    expect screen.contains("{leg.flight}, heading {heading}")
     expect screen.contains(route.join(" → ")) and screen.contains("Limit {leg.limit_kg} ")
     expect screen.contains("Booked {leg.booked.pieces} {leg.booked.kg} ")
     if known.sheets.get(at) is some(sheet) {
@@ -179,6 +183,32 @@ test "every fact that the detective uses is on an 80 by 24 screen" {
       expect not screen.contains("Really aboard")
     }
   }
+}
+
+test "the desk and the order show each island's own crew" {
+  var app = App.new(:agent, 5, 0), session = ui.Session.new((80, 24))
+  crews = cases.deal(:agent, 5).game.records().crews.by_island
+  _ = screen_of(edit app, edit session, "\r\r")
+  for at, island in Island.all {
+    note = screen_of(edit app, edit session, "{at + 1}").lines()[4].trim()
+    haste = if crews[at].is_hasty { " Its crew is hasty." } else { "" }
+    expect note == "{island.title} sends strays {crews[at].habit.wording}.{haste}"
+  }
+
+  dialog = squeezed(screen_of(edit app, edit session, "s"))
+  for at, island in Island.all {
+    haste = if crews[at].is_hasty { ", hasty" } else { "" }
+    expect dialog.contains("{at + 1} Search {island.title} {crews[at].habit.wording}{haste} │")
+  }
+}
+
+test "the chart has the islands from west to east" {
+  lines = screen_after("w\r").lines()[2..]
+  columns = Island.all.flat_map(island => {
+    lines.filter_map(line => line[..try line.find_bytes(island.title)].char_count())
+  })
+
+  expect columns.size == 8 and columns.is_sorted()
 }
 
 const all_keys = [

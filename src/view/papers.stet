@@ -1,5 +1,6 @@
 // The case file and the handbook. Between them they show every habit that can move a bag, so a
-// change to handling.stet or habits.stet needs one here too.
+// change to handling.stet or habits.stet needs one here too. papers.tests sets the two side by
+// side.
 import extra/term_ui as ui
 import /src/cases { Case }
 import /src/clock

@@ -1,0 +1,98 @@
+// Each test quotes one entry of the handbook in full, and then has the game do what it says.
+import /src/detective
+import /src/game { Game }
+import /src/handling { Bag, Tag }
+import /src/helpers { flown, hasty, middle_leg, passing_through, small_airline_at, stray }
+import /src/timetable { Leg, Load }
+
+fn says(topic: Str, sentences: [Str]) -> Bool {
+  handbook_entries.any(((title, rule)) => title == topic and rule == sentences.join(" "))
+}
+
+test "the handbook shows the entries that are tested here, and no others" {
+  expect handbook_entries.map(entry => entry.0).join(" ") == "Strays Weight Haste Sheets Searches"
+
+  var session = ui.Session.new((80, 21))  // The header and the keys take the other three rows.
+  screen = session.render((edit provider) => with ui.View = edit provider { handbook() }).text()
+  shown = screen.lines().filter(line => line.starts_with("│")).join(" ").replace("│", "")
+  expect shown.words().list().join(" ")
+    == handbook_entries.map(((topic, rule)) => "{topic} {rule}").join(" ")
+}
+
+test "the handbook is right about strays" {
+  expect says("Strays", [
+    "A bag that misses its flight lies in that island's shed until a plane leaves that suits the crew.",
+    "It's then tagged to that flight's last stop, and goes into the shed there.",
+    "Leg 1/3 starts a flight, and 3/3 ends it.",
+  ])
+
+  missed = flown([passing_through(60, :dunna)], middle_leg)[0]
+  expect missed.island is :brill and missed.spot is :shed
+
+  midway = flown([stray(20)], middle_leg)
+  expect midway[0].spot == :hold(Tag { flight: 101, to: :dunna })
+  last_leg = Leg { ..middle_leg, from: :cawdy, to: :dunna, departs: 630, lands: 650 }
+  expect flown(midway, last_leg) == [Bag { ..stray(20), island: :dunna, since: 650 }]
+}
+
+// Returns the weights that a plane with this limit leaves, of two strays and two booked bags.
+fn left_by(limit_kg: Size) -> List<Int> {
+  bags = [stray(5), passing_through(30, :dunna), stray(15), passing_through(20, :dunna)]
+  flown(bags, Leg { ..middle_leg, limit_kg }).filter(bag => bag.island is :brill).map(bag => bag.kg)
+}
+
+test "the handbook is right about weight" {
+  expect says("Weight", [
+    "At any stop, an overweight plane leaves bags behind until it fits:",
+    "strays before booked bags, and the heaviest first.",
+  ])
+
+  expect left_by(70).is_empty()
+  expect left_by(69) == [15] and left_by(55) == [15]
+  expect left_by(54) == [5, 15] and left_by(50) == [5, 15]
+  expect left_by(49) == [5, 30, 15] and left_by(20) == [5, 30, 15]
+  expect left_by(19) == [5, 30, 15, 20]
+}
+
+test "the handbook is right about haste" {
+  expect says("Haste", [
+    "A hasty crew sometimes unloads a bag that's aboard for the very next stop.",
+    "Whatever comes off a plane reaches the shed as that plane leaves.",
+  ])
+
+  bags = [passing_through(9, :cawdy), passing_through(8, :dunna), passing_through(7, :cawdy)]
+  after = flown(bags, middle_leg, hasty, [0, 1])
+  expect after[0] == Bag { ..stray(9), since: middle_leg.departs }
+  expect after[1].island is :cawdy and after[2].island is :cawdy
+}
+
+test "the handbook is right about sheets" {
+  expect says("Sheets", [
+    "They never lie.",
+    "A difference of -1 -20 is a booked 20 kg bag that isn't aboard,",
+    "and +2 +37 is two strays that weigh 37 kg between them.",
+  ])
+
+  known = small_airline_at(8).records
+  expect known.sheets[1].minus(known.legs[1].booked) == Load { pieces: -1, kg: -20 }
+
+  var strays = [stray(20), stray(17)]
+  (sheet, _) = handling.fly(edit strays, middle_leg, hasty, [])
+  expect sheet.minus(middle_leg.booked) == Load { pieces: 2, kg: 37 }
+}
+
+test "the handbook is right about searches" {
+  expect says("Searches", [
+    "Reading is free.",
+    "A search takes an hour, and finds what's in the shed as that hour ends,",
+    "so look ahead at the flights that are due.",
+    "No case needs a guess, but you may have to wait for a sheet.",
+  ])
+
+  // At eleven the suitcase is still at Brill, and due out to Eskay.
+  island = each(Island.brill, :eskay)
+  var game = Game.new(small_airline_at(11), 3)
+  game.spend_hour(:search(island))
+  expect game.now() == clock.today.at(12) and game.is_found == (island is :eskay)
+  expect detective.play(Game.new(small_airline_at(7), 3)).reports[0].order is :wait
+}
