@@ -52,6 +52,14 @@ pub fn Bag.after(self, leg: Leg, fate: Fate) -> Bag {
   claim if fate is :left_behind | :unloaded_early { result.spot is :shed }
   claim result.kg == @kg
 
+  // A bag that comes off a plane reaches the shed as that plane leaves, and is a stray from then
+  // on. One that never left the shed stays as it was, so its wait doesn't start again.
+  claim if fate is :left_behind | :unloaded_early {
+    if @spot is :shed { result == self } else { result.since == leg.departs and result.is_stray }
+  }
+
+  claim if fate is :carried { result.since == leg.lands and result.is_stray == @is_stray }
+
   // A bag rides to the stop on its tag, and one from a shed is tagged to the flight's last stop.
   claim if fate is :carried and @spot is :counter(tag) | :hold(tag) {
     result.spot
@@ -99,6 +107,7 @@ pub fn fly(edit bags: [Bag], leg: Leg, crew: Crew, mistaken: [Size]) -> (Load, L
   claim is_true_sheet(result.0, old bags, bags)
   claim result.0.kg <= leg.limit_kg
   claim no_bag_jumps(leg, old bags, bags)
+  claim follows_handbook(leg, crew, old bags, result.1, bags)
 
   fates = load(bags, leg, crew, mistaken)
   sheet = weigh(bags, fates)
@@ -116,6 +125,7 @@ fn load(bags: [Bag], leg: Leg, crew: Crew, mistaken: [Size]) -> List<Fate> {
   claim kg_aboard(bags, result) <= leg.limit_kg
   claim if result.has(:left_behind) { kg_offered(bags, result) > leg.limit_kg }
   claim is_left_in_order(bags, result)
+  claim stops_once_it_fits(bags, result, leg.limit_kg)
 
   var fates = List.filled_by(bags.size, i => first_fate(bags[i], leg, crew, mistaken.has(i)))
   while weigh(bags, fates).kg > leg.limit_kg {
@@ -162,6 +172,24 @@ fn weigh(bags: [Bag], fates: [Fate]) -> Load {
 }
 
 // The rest restates the handbook for the claims, and shares nothing with the code above.
+
+// All that the handbook says of one departure. It leaves open only which chances a hasty crew
+// takes, and which of two equal bags is left behind.
+pub spec fn follows_handbook(
+  leg: Leg,
+  crew: Crew,
+  before: [Bag],
+  fates: [Fate],
+  after: [Bag],
+) -> Bool {
+  fates.size == before.size
+    and after.size == before.size
+    and (every i in 0..before.size { is_by_the_book(before[i], leg, crew, fates[i]) })
+    and (every i in 0..before.size { ends_up_right(before[i], leg, fates[i], after[i]) })
+    and kg_aboard(before, fates) <= leg.limit_kg
+    and is_left_in_order(before, fates)
+    and stops_once_it_fits(before, fates, leg.limit_kg)
+}
 
 // A sheet is true if it has exactly the bags that end up on another island.
 pub spec fn is_true_sheet(sheet: Load, before: [Bag], after: [Bag]) -> Bool {
@@ -213,16 +241,52 @@ spec fn is_by_the_book(bag: Bag, leg: Leg, crew: Crew, fate: Fate) -> Bool {
   }
 }
 
+spec fn ends_up_right(bag: Bag, leg: Leg, fate: Fate, after: Bag) -> Bool {
+  if fate is :carried {
+    tag = if bag.spot is :counter(own) | :hold(own) {
+      own
+    } else {
+      Tag { flight: leg.flight, to: leg.last_stop }
+    }
+
+    spot: Spot = if tag.to != leg.to {
+      :hold(tag)
+    } else if bag.is_stray {
+      :shed
+    } else {
+      :collected
+    }
+
+    after == Bag { ..bag, island: leg.to, since: leg.lands, spot }
+  } else if fate is :untouched or bag.spot is :shed {
+    after == bag
+  } else {
+    after == Bag { ..bag, since: leg.departs, spot: :shed, is_stray: true }
+  }
+}
+
 spec fn is_left_in_order(bags: [Bag], fates: [Fate]) -> Bool {
   fates.size == bags.size and every left in 0..bags.size {
     every kept in 0..bags.size {
       if fates[left] is :left_behind and fates[kept] is :carried {
-        if bags[left].is_stray == bags[kept].is_stray {
-          bags[left].kg >= bags[kept].kg
-        } else {
-          bags[left].is_stray
-        }
+        may_go_first(bags[left], bags[kept])
       }
     }
   }
+}
+
+// The plane was still overweight with the last bag that it left behind.
+spec fn stops_once_it_fits(bags: [Bag], fates: [Fate], limit_kg: Int) -> Bool {
+  fates.size == bags.size
+    and (not fates.has(:left_behind) or any last in 0..bags.size {
+      fates[last] is :left_behind
+        and kg_aboard(bags, fates) + bags[last].kg > limit_kg
+        and every left in 0..bags.size {
+          if fates[left] is :left_behind { may_go_first(bags[left], bags[last]) }
+        }
+    })
+}
+
+spec fn may_go_first(bag: Bag, other: Bag) -> Bool {
+  if bag.is_stray == other.is_stray { bag.kg >= other.kg } else { bag.is_stray }
 }
