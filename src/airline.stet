@@ -24,12 +24,18 @@ pub type Airline {
   // There's no sheet for a plane that hasn't left.
   claim every i in 0..@records.sheets.size { @records.legs[i].departs < @now }
 
+  // And every plane that has left has one.
+  claim every i in @records.sheets.size..@records.legs.size { @records.legs[i].departs >= @now }
+  claim is_in_order(@records.legs)
+
 pub fn Airline.new(
   take records: Records,
   others: [Booking],
   take mistakes: List<Mistake>,
 ) -> Airline {
   require records.sheets.is_empty()
+  require every leg in records.legs { 0 <= leg.departs < leg.lands }
+  require every i in 1..records.legs.size { records.legs[i - 1].departs < records.legs[i].departs }
 
   bookings = [records.suitcase] + records.also_missing + others
   Airline { records, bags: bookings.map(booking => booking.at_check_in()), mistakes }
@@ -53,15 +59,17 @@ pub fn Airline.run_for(edit self, minutes: Size) {
   claim @records.sheets.first_items((old @records).sheets.size) == (old @records).sheets
   claim @records.legs == (old @records).legs
 
-  @now += minutes
-  while @records.legs.get(@records.sheets.size) is some(next) and next.departs < @now {
+  until = @now + minutes
+  while @records.legs.get(@records.sheets.size) is some(next) and next.departs < until {
     @fly_next()
   }
+
+  @now = until
 }
 
+// Moves on to the minute after the next departure.
 fn Airline.fly_next(edit self) {
   require @records.sheets.size < @records.legs.size
-  require @records.legs[@records.sheets.size].departs < @now
 
   // The next listed leg flies, loaded by its own island's crew, and a true sheet is filed for it.
   spec next = (old @records).legs[(old @records).sheets.size]
@@ -81,5 +89,12 @@ fn Airline.fly_next(edit self) {
   mistaken = @mistakes.filter(mistake => mistake.leg == at).map(mistake => mistake.bag)
   (sheet, fates) = handling.fly(edit @bags, leg, @records.crews.at(leg.from), mistaken)
   @records.sheets.push(sheet)
+  @now = leg.departs + 1
   if fates[0] is not :untouched { @trail.push(Step { leg, fate: fates[0] }) }
+}
+
+spec fn is_in_order(legs: [Leg]) -> Bool {
+  every later in 0..legs.size {
+    every earlier in 0..later { legs[earlier].departs < legs[later].departs }
+  }
 }
