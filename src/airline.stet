@@ -1,6 +1,7 @@
 // The airline at work. It knows where every bag is, and writes a load sheet as each plane leaves.
 import ./clock { Minute }
 import ./handling { Bag, Fate }
+import ./history
 import ./islands { Island }
 import ./records { Booking, Records }
 import ./timetable { Leg }
@@ -28,6 +29,15 @@ pub type Airline {
   claim every i in @records.sheets.size..@records.legs.size { @records.legs[i].departs >= @now }
   claim is_in_order(@records.legs)
 
+  // The handbook accounts for where every bag is, for every sheet and for the trail.
+  claim history.is_explained(@records, @bags, @trail)
+
+  // Nothing that the player has read ever changes.
+  claim every method {
+    @records == Records { ..old @records, sheets: @records.sheets }
+      and (old @records).sheets.is_prefix_of(@records.sheets)
+  }
+
 pub fn Airline.new(
   take records: Records,
   others: [Booking],
@@ -38,7 +48,9 @@ pub fn Airline.new(
   require every i in 1..records.legs.size { records.legs[i - 1].departs < records.legs[i].departs }
 
   bookings = [records.suitcase] + records.also_missing + others
-  Airline { records, bags: bookings.map(booking => booking.at_check_in()), mistakes }
+  bags = bookings.map(booking => booking.at_check_in())
+  proof history.begins(records, bags)
+  Airline { records, bags, mistakes }
 }
 
 pub fn Airline.suitcase(self) -> Bag { @bags[0] }
@@ -91,6 +103,7 @@ fn Airline.fly_next(edit self) {
   @records.sheets.push(sheet)
   @now = leg.departs + 1
   if fates[0] is not :untouched { @trail.push(Step { leg, fate: fates[0] }) }
+  proof history.goes_on(old @records, old @bags, old @trail, fates, @records, @bags, @trail)
 }
 
 spec fn is_in_order(legs: [Leg]) -> Bool {
