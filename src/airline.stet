@@ -79,6 +79,13 @@ pub fn Airline.run_for(edit self, minutes: Size) {
   @now = until
 }
 
+// Returns the airline as it will be after these minutes.
+pub fn Airline.later(self, minutes: Size) -> Airline {
+  var ahead = copy self
+  ahead.run_for(minutes)
+  ahead
+}
+
 // Moves on to the minute after the next departure.
 fn Airline.fly_next(edit self) {
   require @records.sheets.size < @records.legs.size

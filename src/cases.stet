@@ -67,8 +67,7 @@ fn pick(edit rng: Rng, choices: [Str]) -> Text { choices[rng.below(choices.size)
 fn is_lively(week: Airline, level: Level) -> Bool {
   so_far = legs_flown(week)
   if not level.min_legs <= so_far <= 2 * level.min_legs { return false }
-  var ahead = copy week
-  ahead.run_for(clock.hour)
+  var ahead = week.later(clock.hour)
   after_an_hour = legs_flown(ahead)
   ahead.run_for((level.hours - 1) * clock.hour)
   so_far < after_an_hour < legs_flown(ahead)

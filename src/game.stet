@@ -23,6 +23,14 @@ pub type Game {
   // The clock never runs past the sailing.
   claim @airline.now + 60 * @hours_left == @sails
 
+  // A case that's won stays as it was when its last search turned up the suitcase.
+  claim if @is_found {
+    bag = @airline.bags[0]
+    @reports.last()?.order == :search(bag.island)
+      and bag.spot is :shed
+      and bag.since <= @airline.now
+  }
+
 pub fn Game.new(take airline: Airline, hours: Size) -> Game {
   Game { sails: airline.now + hours * hour, airline, hours_left: hours }
 }
@@ -38,6 +46,7 @@ pub fn Game.status(self) -> Status {
 // Where the suitcase really went, which is a secret until the case is over.
 pub fn Game.trail(self) -> [Step]? {
   claim (result is none) == (not @is_found and @hours_left > 0)
+  claim if result is some(steps) { steps == @airline.trail }
 
   if @status() is :searching { none } else { @airline.trail[..] }
 }
@@ -49,10 +58,25 @@ pub fn Game.spend_hour(edit self, order: Order) {
   claim @sails == old @sails
   claim if was_open { @airline.now == old @airline.now + 60 }
 
+  // The bags and the sheets end up as they would have with no player, whatever the order.
+  claim if was_open { @airline == (old @airline).later(60) }
+
   // A search finds the suitcase just when it's lying in that shed at the end of the hour.
   claim if was_open {
     bag = @airline.bags[0]
     @is_found == (order == :search(bag.island) and bag.spot is :shed and bag.since <= @airline.now)
+  }
+
+  // The report is of this order, and has the other bags in the shed that was searched.
+  claim if was_open {
+    found = @airline.bags[1..].filter(
+      bag => order == :search(bag.island) and bag.spot is :shed and bag.since <= @airline.now
+    )
+    @reports.last() is some(report)
+      and @reports == old @reports + [report]
+      and report.order == order
+      and report.ended == @airline.now
+      and report.other_kg == found.map(bag => Int(bag.kg))
   }
 
   if @status() is not :searching { return }

@@ -39,3 +39,14 @@ test "the trail is a secret until the case is over" {
   expect after_orders(11, [:wait]).trail() is none
   expect after_orders(11, [:search(:eskay)]).trail() is some(steps) and steps.size == 5
 }
+
+test "a third miss costs no more stars" {
+  var game = Game.new(small_airline_at(9), 4)
+  for island in [Island.hask, :hask, :hask, :eskay] { game.spend_hour(:search(island)) }
+  expect game.is_found and game.stars() == 1
+}
+
+test "a stray that a search turns up stays where it is" {
+  game = after_orders(12, [:search(:brill), :search(:brill)])
+  expect game.reports[1].other_kg == [15] and game.airline == small_airline_at(14)
+}
