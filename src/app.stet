@@ -12,6 +12,7 @@ pub type App {
   pub readonly play: Play? = none,
   rng: Rng,
 }
+  claim every pub method except [press, open] { @play?.case == (old @play)?.case }
 
 pub fn App.new(level: Level, number: Size?, seed: Int) -> App {
   var rng = random.new(seed)
@@ -22,6 +23,20 @@ pub fn App.new(level: Level, number: Size?, seed: Int) -> App {
 fn draw_number(edit rng: Rng) -> Size { rng.between(1, cases.numbers_drawn) }
 
 pub fn App.press(edit self, key: Key) {
+  // A case is only put away by n at its ending. Any other key is pressed in it, once.
+  claim if old @play is some(before) {
+    if before.page is :ending and key is :char('n') {
+      @play is none
+    } else {
+      @play == before.after(key)
+    }
+  }
+
+  // Enter on the title screen opens the case that's offered, just as it was dealt.
+  claim if old @play is none {
+    if key is :enter { @play?.case == cases.deal(old @level, old @number) } else { @play is none }
+  }
+
   edit play = @play else return @press_on_title(key)
   if play.page is :ending and key is :char('n') {
     @play = none

@@ -91,6 +91,13 @@ pub fn Game.spend_hour(edit self, order: Order) {
   @reports.push(Report { order, ended: @airline.now, other_kg })
 }
 
+// Returns the game as this order would leave it.
+pub fn Game.after(self, order: Order) -> Game {
+  var next = copy self
+  next.spend_hour(order)
+  next
+}
+
 // Three stars for a catch at the first search, and one fewer for each of the first two misses.
 pub fn Game.stars(self) -> Size {
   if not @is_found { return 0 }

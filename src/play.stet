@@ -22,6 +22,9 @@ pub type Play {
   pub readonly desk: Desk,
   pub readonly page: Page = :case_file,
 }
+  // The ending, which gives the trail away, is only shown once the case is over.
+  claim if @page is :ending { @case.game.is_found or @case.game.hours_left == 0 }
+  claim every pub method except [press] { @case == old @case }
 
 pub fn Play.new(take case: Case) -> Play {
   Play { desk: Desk.new(clock.day_of(case.game.records().suitcase.departs)), case }
@@ -35,6 +38,25 @@ pub fn Play.press(edit self, key: Key) {
     @case.game.now() == was.now() + if was.is_found or was.hours_left == 0 { 0 } else { 60 }
   }
 
+  // The order that's carried out is the one that was chosen.
+  claim if old @page is :ordering(order) and key is :enter {
+    @case == Case { ..old @case, game: (old @case).game.after(order) }
+  }
+
+  // Only s or w at the desk brings up the orders. There, a digit chooses its island, and w a wait.
+  claim if @page is :ordering(_) and old @page is not :ordering(_) {
+    old @page is :desk and key is :char('s' | 'w')
+  }
+
+  claim if old @page is :ordering(_) and key is :char(typed) and typed is '1'..='8' {
+    @page is :ordering(:search(island)) and Int(island) == Int(typed) - Int('1')
+  }
+
+  claim if old @page is :ordering(_) and key is :char('w') { @page is :ordering(:wait) }
+
+  // An order is put away once it's confirmed or canceled, so a second Enter can't repeat it.
+  claim if key is :enter | :escape { @page is not :ordering(_) }
+
   match @page {
     :case_file | :handbook => if key is :enter | :escape {
       @page = :desk
@@ -47,6 +69,13 @@ pub fn Play.press(edit self, key: Key) {
     :report => if key is :enter | :escape { @page = :desk }
     :ending => if key is :escape { @page = :desk }
   }
+}
+
+// Returns the play as this key would leave it.
+pub fn Play.after(self, key: Key) -> Play {
+  var next = copy self
+  next.press(key)
+  next
 }
 
 // Moves the replay on by a minute.

@@ -15,7 +15,13 @@ import ./view/title
 const time_per_replayed_minute = 40ms
 
 pub fn show(edit app: App) {
+  claim never uses App.open except [App.press]
+
   ui.intercept_keys(event => {
+    // The App only gets the key that was typed, and never gets it twice.
+    claim before App.press(_, pressed) { event == :key(pressed, :plain) }
+    claim App.press.calls.size <= 1
+
     :key(key, :plain) = event else return false
     if key == :char('q') { ui.quit() } else { app.press(key) }
 

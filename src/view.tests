@@ -80,6 +80,30 @@ test "a search is confirmed first, takes an hour, and says what it turned up" {
   expect squeezed(screen_after("s2{go}\r")).contains("Sat 13:00 The Dinghy sails at 15:00 ■■□")
 }
 
+test "the order that's highlighted is the one that Enter carries out" {
+  row = each(0..9)
+  var app = small_app(), session = ui.Session.new((80, 24))
+  session.send_keys("\rs1{down.repeat(row)}")
+  frame = session.render((edit provider) => with ui.View = edit provider { show(edit app) })
+  lit = frame.runs()
+    .map(runs => runs.filter(part => part.style.reverse).map(part => part.text).join(""))
+  chosen = lit.filter(text => text.contains("Search") or text.contains("Wait"))
+  _ = screen_of(edit app, edit session, "\r")
+  play = app.play else panic("the case is still open")
+  expect chosen.size == 1 and chosen[0].contains(match play.case.game.reports[0].order {
+    :search(island) => "{row + 1} Search {island.title}"
+    :wait => "w Wait"
+  })
+}
+
+test "a day spent reading costs no time, on any page" {
+  var app = small_app(), session = ui.Session.new((80, 24))
+  _ = screen_of(edit app, edit session, each("", "h", "\r", "\r\r", "\rs5"))
+  session.advance(24h)
+  expect screen_of(edit app, edit session, "").contains("Sat 12:00")
+    and app.play?.case == small_case()
+}
+
 test "a catch is scored, and the suitcase's trail is told" {
   screen = screen_after("s5{go}")
   for line in [
