@@ -71,6 +71,10 @@ pub fn Airline.run_for(edit self, minutes: Size) {
   claim @records.sheets.first_items((old @records).sheets.size) == (old @records).sheets
   claim @records.legs == (old @records).legs
 
+  // The trail only grows, by departures within these minutes.
+  claim (old @trail).is_prefix_of(@trail)
+  claim every i in (old @trail).size..@trail.size { old @now <= @trail[i].leg.departs < @now }
+
   until = @now + minutes
   while @records.legs.get(@records.sheets.size) is some(next) and next.departs < until {
     @fly_next()

@@ -40,6 +40,28 @@ pub data Case { level: Level, number: Size, story: Story, game: Game }
 // Drafts weeks until one has a start that's both lively and fair.
 pub fn deal(level: Level, number: Size) -> Case {
   claim is_fair(result.game, level)
+  claim result.level == level, result.number == number
+  claim not result.game.is_found, result.game.reports.is_empty()
+  claim result.game.hours_left == level.hours
+
+  // The rest is from NOTES.md, and doesn't rely on `is_fair`, `is_lively` or the levels' spare
+  // hours. The detective wins with one search, and with two hours, one or none to spare.
+  claim if detective.play(result.game) returns ending {
+    ending.is_found
+      and ending.reports.count(report => report.order is :search(_)) == 1
+      and result.game.sails - ending.now() >= match level {
+        :trainee => 120
+        :agent => 60
+        :chief => 0
+      }
+  }
+
+  // The suitcase flies during the first hour, and again in a later one.
+  spec start = result.game.now()
+  claim if result.game.week().later(60) returns after_an_hour {
+    flies_between(after_an_hour, start, start + 60)
+      and flies_between(after_an_hour.later(60 * (level.hours - 1)), start + 60, result.game.sails)
+  }
 
   var rng = random.stream(number, Int(level))
   story = Story {
@@ -65,11 +87,24 @@ fn pick(edit rng: Rng, choices: [Str]) -> Text { choices[rng.below(choices.size)
 // The suitcase has left a trail worth following, and it won't sit still: it flies in the first
 // hour, and again in a later one.
 fn is_lively(week: Airline, level: Level) -> Bool {
+  claim if result {
+    first = week.later(60)
+    flies_between(first, week.now, week.now + 60)
+      and flies_between(
+        first.later(60 * (level.hours - 1)),
+        week.now + 60,
+        week.now + 60 * level.hours,
+      )
+  }
+
   so_far = legs_flown(week)
   if not level.min_legs <= so_far <= 2 * level.min_legs { return false }
   var ahead = week.later(clock.hour)
   after_an_hour = legs_flown(ahead)
+  spec midway = ahead
   ahead.run_for((level.hours - 1) * clock.hour)
+  proof more_legs_mean_a_flight(week, midway)
+  proof more_legs_mean_a_flight(midway, ahead)
   so_far < after_an_hour < legs_flown(ahead)
 }
 
@@ -79,4 +114,19 @@ fn legs_flown(week: Airline) -> Size { week.trail.count(step => step.fate is :ca
 fn is_fair(game: Game, level: Level) -> Bool {
   ending = detective.play(game)
   ending.stars() == 3 and ending.hours_left >= level.spare_hours
+}
+
+spec fn flies_between(week: Airline, from: Int, until: Int) -> Bool {
+  any step in week.trail { step.fate is :carried and from <= step.leg.departs < until }
+}
+
+proof fn more_legs_mean_a_flight(before: Airline, after: Airline) {
+  require before.trail.is_prefix_of(after.trail)
+  require every i in before.trail.size..after.trail.size {
+    before.now <= after.trail[i].leg.departs < after.now
+  }
+
+  claim if legs_flown(before) < legs_flown(after) { flies_between(after, before.now, after.now) }
+
+  prove after.trail == before.trail + after.trail[before.trail.size..]
 }

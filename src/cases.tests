@@ -28,3 +28,17 @@ test "searching the same shed all day seldom wins" {
 
   expect wins < 25 * Island.all.size / 3
 }
+
+test "each level has its hours and its length of trail, and the suitcase flies on" {
+  (level, hours, fewest_legs) =
+    each((Level.trainee, 5, 2), (Level.agent, 4, 5), (Level.chief, 3, 8))
+  var game = deal(level, each(1..=12)).game
+  start = game.now()
+  while game.status() is :searching { game.spend_hour(:wait) }
+  expect game.reports.size == hours and game.sails <= clock.today.at(18)
+
+  trail = game.trail() else panic("the ship has sailed")
+  takeoffs = trail.filter(step => step.fate is :carried).map(step => step.leg.departs - start)
+  expect fewest_legs <= takeoffs.count(minute => minute < 0) <= 2 * fewest_legs
+  expect takeoffs.any(minute => 0 <= minute < 60) and takeoffs.any(minute => minute >= 60)
+}

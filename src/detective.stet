@@ -8,6 +8,14 @@ import ./timetable { Leg, Load }
 
 // Plays a case to its end. It searches as soon as it's certain, and until then it waits.
 pub fn play(take start: Game) -> Game {
+  // It only searches a shed that the records point to, and tries no order on a copy of the game.
+  claim before Game.spend_hour(current, order) {
+    if order is :search(island) { sure_shed(current.records(), current.now() + 60) == island }
+  }
+
+  claim Game.spend_hour.calls.size == (old start).hours_left - result.hours_left
+  claim result.sails == (old start).sails
+
   var game = start
   while game.status() is :searching {
     shed = sure_shed(game.records(), game.now() + clock.hour)

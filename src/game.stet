@@ -39,6 +39,9 @@ pub fn Game.now(self) -> Minute { @airline.now }
 
 pub fn Game.records(self) -> read Records { @airline.records }
 
+// Only claims can call this, so the bags are still a secret from other modules' code.
+pub spec fn Game.week(self) -> Airline { @airline }
+
 pub fn Game.status(self) -> Status {
   if @is_found { :found } else if @hours_left == 0 { :sailed } else { :searching }
 }
