@@ -1,7 +1,9 @@
-// Deals every case that the game can pick at random, and has the detective win each one.
+// Deals every case that the game can pick at random, and has both the detective and the tests'
+// reader win each one.
 import /src/cases
 import /src/detective
 import /src/levels { Level }
+import /test/reader
 
 fn main() {
   for level in Level.all {
@@ -12,6 +14,11 @@ fn main() {
       slowest = max(slowest, Clock.monotonic() - started)
       ending = detective.play(case.game)
       if ending.stars() != 3 { panic("{level.name} case {number} wasn't won") }
+      by_reader = reader.play(case.game)
+      if by_reader.stars() != 3 or by_reader.hours_left < ending.hours_left {
+        panic("the detective won {level.name} case {number} on more than the screen says")
+      }
+
       wins_by_hour[ending.reports.size - 1] += 1
     }
 

@@ -1,4 +1,5 @@
 import ./islands { Island }
+import /test/reader
 
 test "a case can be won by one search, from the records" (level: Level, number: Size) {
   start = deal(level, number).game
@@ -6,6 +7,12 @@ test "a case can be won by one search, from the records" (level: Level, number: 
   ending = detective.play(start)
   expect ending.is_found and ending.now() <= start.sails
   expect ending.reports.count(report => report.order is :search(_)) == 1
+}
+
+test "a reader of the handbook wins without guessing, with the level's hours to spare" {
+  (level, spare_hours) = each((Level.trainee, 2), (Level.agent, 1), (Level.chief, 0))
+  ending = reader.play(deal(level, each(1..=25)).game)
+  expect ending.stars() == 3 and ending.hours_left >= spare_hours
 }
 
 test "a number names one case" {

@@ -2,6 +2,7 @@ import random
 import ./draft
 import ./helpers { small_airline_at }
 import ./levels { Level }
+import /test/reader
 
 fn forecast(now: Int, time: Int) -> Island? {
   sure_shed(small_airline_at(now).records, clock.today.at(time))
@@ -45,5 +46,17 @@ test "whenever it's sure, it's right" (seed: Int, level: Level) {
     expected = follow(week.records, week.now + 60)
     week.run_for(60)
     if expected is some(bag) { expect bag == week.suitcase() }
+  }
+}
+
+test "it's only sure of a shed if the handbook allows no other" (seed: Int, level: Level) {
+  var rng = random.new(seed)
+  var week = draft.airline(edit rng, level).later(clock.today.at(7))
+  while week.now < clock.today.at(18) {
+    if sure_shed(week.records, week.now + 60) is some(shed) {
+      expect reader.only_shed(week.records, week.now + 60) == shed
+    }
+
+    week.run_for(60)
   }
 }

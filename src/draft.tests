@@ -1,3 +1,5 @@
+import /test/reader
+
 fn finished_week(seed: Int, level: Level) -> Airline {
   var rng = random.new(seed)
   var week = airline(edit rng, level)
@@ -12,6 +14,29 @@ test "the bags reported missing are the ones that never reach their owners" (
   week = finished_week(seed, level)
   expect week.records.also_missing.size == level.also_missing
   for at, bag in week.bags { expect (bag.spot is :collected) == (at > level.also_missing) }
+}
+
+test "the missing bags are always where a reader of the handbook could expect them" (
+  seed: Int,
+  level: Level,
+) {
+  var rng = random.new(seed)
+  var week = airline(edit rng, level).later(clock.today.at(7))
+  while week.now < clock.today.at(18) {
+    foreseen = reader.possible_worlds(week.records, week.now + 60)
+    week.run_for(60)
+    expect foreseen.has(week.bags[..=level.also_missing].map(as_lost))
+  }
+}
+
+fn as_lost(bag: handling.Bag) -> reader.Lost {
+  place: reader.Place = match bag.spot {
+    :counter(tag) | :hold(tag) => :tagged(tag.flight, tag.to)
+    :shed => :shed
+    :collected => :with_owner
+  }
+
+  reader.Lost { kg: bag.kg, island: bag.island, arrives: bag.since, place, is_stray: bag.is_stray }
 }
 
 test "only the hardest level has a twin" (seed: Int, level: Level) {

@@ -1,6 +1,6 @@
 import ./handling { Bag }
 import ./helpers { flown, middle_leg, stray }
-import ./reader
+import /test/reader
 
 test "each habit moves a stray just when its wording says so" {
   habit = each(Habit.all)
