@@ -1,3 +1,4 @@
+import ./airline { Step }
 import /test/reader
 
 fn finished_week(seed: Int, level: Level) -> Airline {
@@ -14,6 +15,37 @@ test "the bags reported missing are the ones that never reach their owners" (
   week = finished_week(seed, level)
   expect week.records.also_missing.size == level.also_missing
   for at, bag in week.bags { expect (bag.spot is :collected) == (at > level.also_missing) }
+}
+
+test "no bag goes astray today, as the case file promises" (seed: Int, level: Level) {
+  var rng = random.new(seed)
+  var week = airline(edit rng, level)
+  for time in [clock.today.at(0), clock.today.at(24)] {
+    week.run_for(time - week.now)
+    for at, bag in week.bags { expect bag.is_stray == (at <= level.also_missing) }
+  }
+}
+
+// The steps at which a hasty crew had the suitcase aboard, as a stray, for the very next stop.
+fn hasty_chances(week: Airline) -> List<Step> {
+  var chances = List<Step>()
+  for at in 1..week.trail.size {
+    (before, leg) = (week.trail[at - 1], week.trail[at].leg)
+    is_aboard = before.fate is :carried and before.leg.flight == leg.flight
+    is_stray = leg.flight != week.records.suitcase.flight
+    if is_aboard and is_stray and leg.is_last() and week.records.crews.at(leg.from).is_hasty {
+      chances.push(week.trail[at])
+    }
+  }
+
+  chances
+}
+
+test "a hasty crew unloads a stray at about half of its chances" {
+  var chances = List<Step>()
+  for seed in 0..100 { chances += hasty_chances(finished_week(seed, :chief)) }
+  unloaded = chances.count(step => step.fate is :unloaded_early)
+  expect chances.size >= 200 and 40 <= 100 * unloaded / chances.size <= 60
 }
 
 test "the missing bags are always where a reader of the handbook could expect them" (

@@ -175,6 +175,7 @@ test "every fact that the detective uses is on an 80 by 24 screen" {
   var app = App.new(level, 5, 0), session = ui.Session.new((80, 24))
   known = cases.deal(level, 5).game.records()
   file = squeezed(screen_of(edit app, edit session, "\r").replace("│", ""))
+  expect file.contains("The only other bags astray (no more will go astray today)")
   for booking in [known.suitcase] + known.also_missing {
     when = clock.day_and_time_text(booking.departs)
     expect file.contains("{booking.kg} kg, ")

@@ -70,7 +70,7 @@ fn checked_in(booking: Booking) -> Lost {
   Lost { kg: booking.kg, island: booking.from, arrives: 0, place, is_stray: false }
 }
 
-// The booked bags that aren't in the case file, which are taken to fly as booked.
+// The booked bags that aren't in the case file, which says that none of them goes astray.
 fn other_bags(leg: Leg, missing: [Booking]) -> Load {
   own = missing.filter(bag => bag.flight == leg.flight and bag.departs < leg.lands <= bag.lands)
   Load { pieces: leg.booked.pieces - own.size, kg: leg.booked.kg - own.sum(bag => bag.kg) }

@@ -22,7 +22,8 @@ pub fn case_file(case: Case) {
     ])
 
     ui.column(() => {
-      ui.label("The only other bags astray", style: ink.strong)
+      // Without this promise, a hasty crew might make room for the suitcase on a plane that's full.
+      ui.label("The only other bags astray (no more will go astray today)", style: ink.strong)
       for other in known.also_missing.sorted_by(booking => booking.kg) {
         twin = if other.kg == known.suitcase.kg { "  The same weight!" } else { "" }
         ink.line([run("{other.kg} kg, from {trip_text(other)}"), run(twin, ink.bad)])
