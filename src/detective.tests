@@ -25,12 +25,33 @@ test "it isn't sure of a plane that another stray might fill" {
   expect sure_shed(known, clock.today.at(14)) == :cawdy
 }
 
-test "it isn't fooled by a twin on another plane" {
+// The small case at one o'clock, if the other missing bag had weighed the same as the suitcase.
+fn records_with_twin() -> Records {
   var known = small_airline_at(13).records
   known.also_missing[0].kg = 20
   known.legs[2].booked.kg = 20
   known.sheets[7].kg = 20
-  expect follow(known, clock.today.at(13))?.island == :eskay
+  known
+}
+
+test "it isn't fooled by a twin on another plane" {
+  expect follow(records_with_twin(), clock.today.at(13))?.island == :eskay
+}
+
+test "it isn't sure of a plane that a twin might fill" {
+  var known = records_with_twin()
+  known.legs[8].limit_kg = 39
+  expect sure_shed(known, clock.today.at(14)) is none
+  known.legs[8].limit_kg = 40
+  expect sure_shed(known, clock.today.at(14)) == :cawdy
+}
+
+test "it knows that a booked bag flies on a full plane, but not on one that's a kilo over" {
+  var known = small_airline_at(7).records
+  known.legs[0].limit_kg = 28
+  expect follow(known, clock.today.at(7) + 10)?.island == :brill
+  known.legs[0].limit_kg = 27
+  expect follow(known, clock.today.at(7) + 10)?.island == :avoa
 }
 
 test "it waits while it's unsure, and then wins" {
