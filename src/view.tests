@@ -1,4 +1,5 @@
 // A Session runs the view with no terminal, on the small case in helpers.tests.
+import extra/tui { Frame, Style }
 import ./cases
 import ./clock
 import ./helpers { small_case }
@@ -14,9 +15,19 @@ fn small_app() -> App {
   app
 }
 
-fn screen_of(edit app: App, edit session: ui.Session, keys: Str) -> Text {
+fn frame_of(edit app: App, edit session: ui.Session, keys: Str) -> Frame {
   session.send_keys(keys)
-  session.render((edit provider) => with ui.View = edit provider { show(edit app) }).text()
+  session.render((edit provider) => with ui.View = edit provider { show(edit app) })
+}
+
+fn screen_of(edit app: App, edit session: ui.Session, keys: Str) -> Text {
+  frame_of(edit app, edit session, keys).text()
+}
+
+// Returns each row with only the text that's in a certain style.
+fn rows_in(frame: Frame, is_wanted: fn(Style) -> Bool) -> List<Text> {
+  frame.runs()
+    .map(runs => runs.filter(part => is_wanted(part.style)).map(part => part.text).join(""))
 }
 
 // The keys are typed once the case file has been put away.
@@ -30,6 +41,12 @@ test "a digit narrows the flights to one island" {
   expect screen_after("4").contains("1 of 3") and not screen_after("4").contains("Sat 07:")
   expect screen_after("40").contains("of 9") and screen_after("9").contains("of 9")
   expect screen_after("8").contains("No flights")
+}
+
+test "an island's arrivals are dimmed, and its departures aren't" {
+  var app = small_app(), session = ui.Session.new((80, 24))
+  dimmed = rows_in(frame_of(edit app, edit session, "\r4"), style => style.dim).join("\n")
+  expect dimmed.contains("Brill → Dunna 11:21") and not dimmed.contains("Dunna → Eskay 11:51")
 }
 
 test "the list notes what each opened sheet showed, and what was marked" {
@@ -52,6 +69,11 @@ test "a sheet shows its figures once it's opened" {
 
   expect screen.contains("Tern 300, heading east") and screen.contains("Avoa → Brill → Cawdy")
   expect squeezed(screen_after("{down}{down}\r")).contains("Overweight by 5")
+}
+
+test "a stray shows as a surplus, on its sheet and in the list" {
+  screen = squeezed(screen_after("4{down}\r"))
+  expect screen.contains("Difference +1 +20") and screen.contains("Dunna 11:21 +1 +20")
 }
 
 test "a plane that hasn't left shows its bookings, but not what will be aboard" {
@@ -83,10 +105,7 @@ test "a search is confirmed first, takes an hour, and says what it turned up" {
 test "the order that's highlighted is the one that Enter carries out" {
   row = each(0..9)
   var app = small_app(), session = ui.Session.new((80, 24))
-  session.send_keys("\rs1{down.repeat(row)}")
-  frame = session.render((edit provider) => with ui.View = edit provider { show(edit app) })
-  lit = frame.runs()
-    .map(runs => runs.filter(part => part.style.reverse).map(part => part.text).join(""))
+  lit = rows_in(frame_of(edit app, edit session, "\rs1{down.repeat(row)}"), style => style.reverse)
   chosen = lit.filter(text => text.contains("Search") or text.contains("Wait"))
   _ = screen_of(edit app, edit session, "\r")
   play = app.play else panic("the case is still open")
@@ -131,6 +150,16 @@ test "the case file has the missing bags, and every crew's habits" {
   expect screen.contains("15 kg, from flight 301, Sat 08:01, Avoa to Cawdy")
   expect screen.contains("2 Brill only on planes heading east hasty crew")
   expect screen.contains("8 Hask on the very next plane out")
+}
+
+test "the header has every other stray's weight, and the case file points out a twin" {
+  var app = App.new(:chief, 5, 0), session = ui.Session.new((80, 24))
+  known = cases.deal(:chief, 5).game.records()
+  screen = screen_of(edit app, edit session, "\r")
+  weights = known.also_missing.map(other => "{other.kg}").sorted().join(", ")
+  expect screen.contains("Other strays {weights} kg")
+  twins = screen.lines().filter(line => line.contains("The same weight!"))
+  expect twins.size == 1 and twins[0].contains("{known.suitcase.kg} kg, from")
 }
 
 test "the handbook fits on one screen, and opens from the desk or the case file" {
