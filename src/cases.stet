@@ -103,8 +103,8 @@ fn is_lively(week: Airline, level: Level) -> Bool {
   after_an_hour = legs_flown(ahead)
   spec midway = ahead
   ahead.run_for((level.hours - 1) * clock.hour)
-  proof more_legs_mean_a_flight(week, midway)
-  proof more_legs_mean_a_flight(midway, ahead)
+  proof more_legs_mean_a_flight(week, midway)   // in the first hour
+  proof more_legs_mean_a_flight(midway, ahead)  // and in the rest
   so_far < after_an_hour < legs_flown(ahead)
 }
 
@@ -127,6 +127,4 @@ proof fn more_legs_mean_a_flight(before: Airline, after: Airline) {
   }
 
   claim if legs_flown(before) < legs_flown(after) { flies_between(after, before.now, after.now) }
-
-  prove after.trail == before.trail + after.trail[before.trail.size..]
 }
