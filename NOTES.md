@@ -5,6 +5,7 @@ SPEC.md is a short brief, so these were decided here.
 - **When does a search look?** At the end of its hour. A bag that lands during the hour is found, and one that flies out during the hour is missed.
 - **Does a caught bag still have to reach the ship?** No. Catching it wins, even in the hour that ends as the ship sails.
 - **What does "leaves time to win" promise?** More than that a lucky guess could win. A player who reads the records can be certain of a shed before the ship sails.
+- **May the player count on today's booked bags flying?** Yes, and the case file says so. Otherwise a hasty crew might make room on a full plane, and some cases could need a guess.
 
 ## Rules that must always hold
 1. The suitcase only moves on a listed flight, and only as the habits that I'm shown allow.

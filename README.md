@@ -27,17 +27,29 @@ A catch at the first search earns three stars. The handbook (`h`) has the handli
 | q | quit |
 
 ## What's proved
-- At each departure, a bag is loaded only if it's on that island in time, and its tag or the crew's habit calls for it. Such a bag stays behind only if the plane is overweight (strays first, heaviest first) or a hasty crew unloads it one stop early. No plane leaves overweight.
-- A bag changes island only on a listed leg, and arrives where and when that leg does.
-- Each load sheet has the count and weight of exactly the bags that its leg moved. It isn't filed before the plane leaves, and is never rewritten.
-- Within a case, no key changes the clock or the bags except the Enter that confirms a search or a wait. That takes exactly one hour, and the clock never passes the sailing.
-- A search finds the suitcase just when it's in that shed as the hour ends.
+**The bags.** These hold for the whole week, from check-in to the present.
+- A bag changes island only on a listed leg, and arrives where and when that leg does. It rides to the stop on its tag, and a stray is tagged to its flight's last stop.
+- A bag is loaded only if it's on that island in time, and its tag or the crew's habit calls for it. Such a bag stays behind only if the plane is overweight or a hasty crew unloads it one stop early.
+- An overweight plane leaves strays first, and the heaviest first, until it fits and no further.
+- A bag that comes off a plane reaches the shed as that plane leaves, and is then a stray. One that never left the shed keeps its arrival time.
+- A leg has a load sheet just when its plane has left. The sheet has the count and weight of exactly the bags that the leg moved, and is never rewritten.
+- The trail has just the departures that touched the suitcase, and isn't given out until the case is over.
+
+**Your hours.**
+- Within a case, no key changes the clock or the bags except the Enter that confirms a search or a wait. That carries out the chosen order, once. It takes exactly one hour, and the clock never passes the sailing.
+- The bags and the sheets go the same way whatever you order.
+- A search finds the suitcase just when it's in that shed as the hour ends, and reports the weights of the other bags there.
+
+The proofs start where a key reaches the game, and stop at the game's state, so they don't cover what's drawn or how a rule is worded. Nor do they rule out a crash or a hang.
 
 ## What's checked as the game runs
-Before a case is dealt, a built-in detective plays it with only the player's records and without guessing. The case is thrown away unless the detective wins at its first search.
+- On every deal, a built-in detective plays the case with only the player's records. The case is thrown away unless it wins at its first search, with two hours to spare for a Trainee and one for an Agent, and unless the suitcase flies both in the first hour and in a later one. It's proved that no case that falls short of this gets through.
+- Every timetable is checked to be in order of departure, with no two in the same minute, and with each leg landing after it leaves.
 
 ## What's only tested
-- That dealing always comes up with a case. slow/every_case.stet deals and wins all 29,997 that can be picked at random, which takes several minutes.
-- That the timetable and the booked figures make sense, and that only the bags in the case file go astray.
-- That the detective is right whenever it's sure, and that the screen shows every fact that it uses.
-- The filters, the stars, the trail at the end and the rest of the screen. The handbook's wording is kept in step with the rules by hand.
+- That the detective never guesses. It's compared with test/reader.stet, a second player that calls none of the game's handling rules, takes each habit from its wording, and keeps track of every way that the missing bags could have gone.
+- That dealing always comes up with a case. slow/every_case.stet deals all 29,997 that can be picked at random, and has both players win each, which takes about three minutes.
+- That the words match the rules. Each habit is tried against its wording, and each entry of the handbook is quoted beside examples of the game doing what it says.
+- That the screen shows every fact that the detective uses, and highlights the order that's chosen.
+- That the routes and the booked figures make sense, and that only the bags in the case file go astray, all before today.
+- The filters, the stars, the telling of the trail and the rest of the screen.
