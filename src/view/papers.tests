@@ -66,6 +66,19 @@ test "the handbook is right about haste" {
   expect after[1].island is :cawdy and after[2].island is :cawdy
 }
 
+test "the handbook is right about sheds" {
+  landed = flown([stray(20)], Leg { ..middle_leg, last_stop: :cawdy })[0]
+  expect landed.spot is :shed and landed.since == middle_leg.lands
+
+  left = flown([passing_through(60, :dunna), stray(60)], middle_leg)
+  expect left == [Bag { ..stray(60), since: middle_leg.departs }, stray(60)]
+
+  expect says("Sheds", [
+    "A bag that's left behind or unloaded early reaches the shed as that plane leaves,",
+    "unless it was there already: then its wait goes on.",
+  ])
+}
+
 test "the handbook is right about sheets" {
   expect says("Sheets", [
     "They never lie.",
