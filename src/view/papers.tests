@@ -1,7 +1,7 @@
-// Each test quotes one entry of the handbook in full, and then has the game do what it says.
+// Each entry of the handbook is quoted in full, beside examples of the game doing what it says.
 import /src/detective
 import /src/game { Game }
-import /src/handling { Bag, Tag }
+import /src/handling { Bag, Fate, Tag }
 import /src/helpers { flown, hasty, middle_leg, passing_through, small_airline_at, stray }
 import /src/timetable { Leg, Load }
 
@@ -108,4 +108,38 @@ test "the handbook is right about searches" {
   game.spend_hour(:search(island))
   expect game.now() == clock.today.at(12) and game.is_found == (island is :eskay)
   expect detective.play(Game.new(small_airline_at(7), 3)).reports[0].order is :wait
+}
+
+// The rest takes a sentence at its word, and tries it on every kind of bag that a plane can meet.
+
+fn has_words(words: Str) -> Bool { handbook_entries.any(entry => entry.1.contains(words)) }
+
+// A bag that's due on the middle leg, from the shed, the counter or the hold.
+fn each_due_bag() -> Bag {
+  tag = Tag { flight: 101, to: each(:cawdy, :dunna) }
+  each(
+    stray(20),
+    Bag { ..stray(20), spot: :hold(tag) },
+    Bag { ..stray(20), spot: :hold(tag), is_stray: false },
+    Bag { ..stray(20), spot: :counter(tag), is_stray: false },
+  )
+}
+
+// Returns each time that the handbook gives for the start of this bag's wait in a shed.
+fn promised_starts(bag: Bag, leg: Leg, fate: Fate) -> List<Int> {
+  readings = [
+    ("Whatever comes off a plane reaches the shed as that plane leaves", true, leg.departs),
+  ]
+
+  readings.filter(((words, applies, _)) => applies and has_words(words)).map(reading => reading.2)
+}
+
+test "however a bag ends up in a shed, the handbook gives the true start of its wait" {
+  bag = each_due_bag()
+  leg = Leg { ..middle_leg, last_stop: each(:cawdy, :dunna), limit_kg: each(19, 20) }
+  var bags = [bag]
+  (_, fates) = handling.fly(edit bags, leg, each(helpers.easygoing, hasty), [0])
+  if bags[0].spot is :shed {
+    expect promised_starts(bag, leg, fates[0]) == [bags[0].since]
+  }
 }
