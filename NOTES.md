@@ -16,7 +16,6 @@ SPEC.md is a short brief, so these were decided here.
 6. I can't see a load sheet before its plane has left.
 
 ## Other rules
-- A stray that's left behind in a shed keeps its arrival time, so its two hours there don't start again.
 - A hasty crew unloads about half of the strays that it could. Those slips are fixed when the case is dealt, and nothing that the player does changes where a bag goes.
 - No booked bag goes astray except those in the case file, and those all did before today. Other people's strays are never claimed.
 - In every case the suitcase flies during the first hour, and again in a later one.

@@ -31,7 +31,7 @@ A catch at the first search earns three stars. The handbook (`h`) has the handli
 - A bag changes island only on a listed leg, and arrives where and when that leg does. It rides to the stop on its tag, and a stray is tagged to its flight's last stop.
 - A bag is loaded only if it's on that island in time, and its tag or the crew's habit calls for it. Such a bag stays behind only if the plane is overweight or a hasty crew unloads it one stop early.
 - An overweight plane leaves strays first, and the heaviest first, until it fits and no further.
-- A bag that comes off a plane reaches the shed as that plane leaves, and is then a stray. One that never left the shed keeps its arrival time.
+- A bag that's left behind or unloaded early reaches the shed as that plane leaves, and is then a stray. One that never left the shed keeps its arrival time.
 - A leg has a load sheet just when its plane has left. The sheet has the count and weight of exactly the bags that the leg moved, and is never rewritten.
 - The trail has just the departures that touched the suitcase, and isn't given out until the case is over.
 

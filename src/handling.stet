@@ -52,7 +52,7 @@ pub fn Bag.after(self, leg: Leg, fate: Fate) -> Bag {
   claim if fate is :left_behind | :unloaded_early { result.spot is :shed }
   claim result.kg == @kg
 
-  // A bag that comes off a plane reaches the shed as that plane leaves, and is a stray from then
+  // A bag that a plane goes without reaches the shed as that plane leaves, and is a stray from then
   // on. One that never left the shed stays as it was, so its wait doesn't start again.
   claim if fate is :left_behind | :unloaded_early {
     if @spot is :shed { result == self } else { result.since == leg.departs and result.is_stray }

@@ -51,15 +51,16 @@ fn trip_text(booking: Booking) -> Text {
 const handbook_entries = [
   (
     "Strays",
-    "A bag that misses its flight lies in that island's shed until a plane leaves that suits the crew. It's then tagged to that flight's last stop, and goes into the shed there. Leg 1/3 starts a flight, and 3/3 ends it.",
+    "A bag that misses its flight lies in that island's shed until a plane leaves that suits the crew. It's then tagged to that flight's last stop, and reaches the shed there as it lands. Leg 1/3 starts a flight, and 3/3 ends it.",
   ),
   (
     "Weight",
     "At any stop, an overweight plane leaves bags behind until it fits: strays before booked bags, and the heaviest first.",
   ),
+  ("Haste", "A hasty crew sometimes unloads a bag that's aboard for the very next stop."),
   (
-    "Haste",
-    "A hasty crew sometimes unloads a bag that's aboard for the very next stop. Whatever comes off a plane reaches the shed as that plane leaves.",
+    "Sheds",
+    "A bag that's left behind or unloaded early reaches the shed as that plane leaves, unless it was there already: then its wait goes on.",
   ),
   (
     "Sheets",
@@ -74,12 +75,14 @@ const handbook_entries = [
 pub fn handbook() {
   sheet_of_paper(
     "Baggage handbook",
-    () => for (topic, rule) in handbook_entries {
-      ui.row(() => {
-        ui.label(topic, style: ink.suitcase, width: :fixed(10))
-        ui.text(rule, width: :fill)
-      })
-    },
+    () => ui.column(
+      () => for (topic, rule) in handbook_entries {
+        ui.row(() => {
+          ui.label(topic, style: ink.suitcase, width: :fixed(10))
+          ui.text(rule, width: :fill)
+        })
+      }
+    ),
   )
 }
 

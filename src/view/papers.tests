@@ -10,7 +10,8 @@ fn says(topic: Str, sentences: [Str]) -> Bool {
 }
 
 test "the handbook shows the entries that are tested here, and no others" {
-  expect handbook_entries.map(entry => entry.0).join(" ") == "Strays Weight Haste Sheets Searches"
+  expect handbook_entries.map(entry => entry.0).join(" ")
+    == "Strays Weight Haste Sheds Sheets Searches"
 
   var session = ui.Session.new((80, 21))  // The header and the keys take the other three rows.
   screen = session.render((edit provider) => with ui.View = edit provider { handbook() }).text()
@@ -22,7 +23,7 @@ test "the handbook shows the entries that are tested here, and no others" {
 test "the handbook is right about strays" {
   expect says("Strays", [
     "A bag that misses its flight lies in that island's shed until a plane leaves that suits the crew.",
-    "It's then tagged to that flight's last stop, and goes into the shed there.",
+    "It's then tagged to that flight's last stop, and reaches the shed there as it lands.",
     "Leg 1/3 starts a flight, and 3/3 ends it.",
   ])
 
@@ -57,7 +58,6 @@ test "the handbook is right about weight" {
 test "the handbook is right about haste" {
   expect says("Haste", [
     "A hasty crew sometimes unloads a bag that's aboard for the very next stop.",
-    "Whatever comes off a plane reaches the shed as that plane leaves.",
   ])
 
   bags = [passing_through(9, :cawdy), passing_through(8, :dunna), passing_through(7, :cawdy)]
@@ -127,8 +127,16 @@ fn each_due_bag() -> Bag {
 
 // Returns each time that the handbook gives for the start of this bag's wait in a shed.
 fn promised_starts(bag: Bag, leg: Leg, fate: Fate) -> List<Int> {
+  is_left = fate is :left_behind | :unloaded_early
+  was_in_shed = bag.spot is :shed
   readings = [
-    ("Whatever comes off a plane reaches the shed as that plane leaves", true, leg.departs),
+    ("last stop, and reaches the shed there as it lands", fate is :carried, leg.lands),
+    (
+      "left behind or unloaded early reaches the shed as that plane leaves",
+      is_left and not was_in_shed,
+      leg.departs,
+    ),
+    ("unless it was there already: then its wait goes on", is_left and was_in_shed, bag.since),
   ]
 
   readings.filter(((words, applies, _)) => applies and has_words(words)).map(reading => reading.2)
