@@ -57,13 +57,17 @@ test "the handbook is right about weight" {
 
 test "the handbook is right about haste" {
   expect says("Haste", [
-    "A hasty crew sometimes unloads a bag that's aboard for the very next stop.",
+    "A hasty crew sometimes unloads a bag from the plane that brought it in,",
+    "if it's tagged to the very next stop.",
   ])
 
   bags = [passing_through(9, :cawdy), passing_through(8, :dunna), passing_through(7, :cawdy)]
   after = flown(bags, middle_leg, hasty, [0, 1])
   expect after[0] == Bag { ..stray(9), since: middle_leg.departs }
   expect after[1].island is :cawdy and after[2].island is :cawdy
+
+  // This one is aboard for the very next stop too, but the crew has only just loaded it.
+  expect flown([stray(20)], Leg { ..middle_leg, last_stop: :cawdy }, hasty, [0])[0].island is :cawdy
 }
 
 test "the handbook is right about sheds" {
