@@ -57,7 +57,10 @@ const handbook_entries = [
     "Weight",
     "At any stop, an overweight plane leaves bags behind until it fits: strays before booked bags, and the heaviest first.",
   ),
-  ("Haste", "A hasty crew sometimes unloads a bag that's aboard for the very next stop."),
+  (
+    "Haste",
+    "A hasty crew sometimes unloads a bag from the plane that brought it in, if it's tagged to the very next stop.",
+  ),
   (
     "Sheds",
     "A bag that's left behind or unloaded early reaches the shed as that plane leaves, unless it was there already: then its wait goes on.",

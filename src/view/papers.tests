@@ -159,8 +159,7 @@ test "however a bag ends up in a shed, the handbook gives the true start of its 
 test "a hasty crew can unload just the bags that the handbook warns of" {
   bag = each_due_bag()
   leg = Leg { ..middle_leg, last_stop: each(:cawdy, :dunna) }
-  expect has_words("unloads a bag that's aboard for the very next stop")
-  stop = if bag.spot is :counter(tag) | :hold(tag) { tag.to } else { leg.last_stop }
-  is_warned_of = stop == leg.to
+  expect has_words("from the plane that brought it in, if it's tagged to the very next stop")
+  is_warned_of = bag.spot is :hold(tag) and tag.to == leg.to
   expect (flown([bag], leg, hasty, [0])[0].island == leg.from) == is_warned_of
 }
