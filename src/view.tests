@@ -76,6 +76,14 @@ test "a stray shows as a surplus, on its sheet and in the list" {
   expect screen.contains("Difference +1 +20") and screen.contains("Dunna 11:21 +1 +20")
 }
 
+test "a sheet doesn't deny that there was room for a stray that flew" {
+  // The 27 kg suitcase rides this leg in the place of its twin, which was booked and came off.
+  var app = App.new(:chief, 1, 0), session = ui.Session.new((80, 24))
+  screen = squeezed(screen_of(edit app, edit session, "\r\r{down.repeat(45)}\r"))
+  expect screen.contains("Skua 156") and screen.contains("Difference 0 0")
+  expect not screen.contains("Room for strays 12")
+}
+
 test "a plane that hasn't left shows its bookings, but not what will be aboard" {
   screen = squeezed(screen_after("n\r"))
   expect screen.contains("Room for strays 90") and screen.contains("hasn't left yet")
