@@ -4,13 +4,16 @@
 // send it west on 302, and 303 is too full, so it flies on 304 through Dunna to Eskay. It waits
 // there from 11:51 until 305 takes it back to Cawdy at 13:11. A 15 kg bag is left at Avoa by 301,
 // and later flies to Brill.
+import random
 import ./airline { Airline, Mistake }
 import ./cases { Case }
 import ./clock { today }
+import ./draft
 import ./game { Game }
 import ./habits { Crew, Crews }
 import ./handling { Bag, Kg, Tag }
 import ./islands { Island }
+import ./levels { Level }
 import ./records { Booking, Records }
 import ./timetable { Leg }
 
@@ -67,6 +70,24 @@ pub fn small_airline_at(hours: Int) -> Airline {
 pub fn small_case() -> Case {
   story = cases.Story { owner: "Mr Test", look: "red", ship: "Dinghy", contents: "socks" }
   Case { level: :trainee, number: 1, story, game: Game.new(small_airline_at(12), 3) }
+}
+
+// Flies a whole week. Returns its records, and the bags that were really aboard each leg.
+pub fn week_with_holds(seed: Int, level: Level) -> (Records, List<List<Bag>>) {
+  var rng = random.new(seed)
+  var week = draft.airline(edit rng, level), holds = List<List<Bag>>()
+  for departing in copy week.records.legs {
+    before = copy week.bags
+    week.run_for(departing.departs + 1 - week.now)
+    var hold = List<Bag>()
+    for at, bag in before {
+      if week.bags[at].island != bag.island { hold.push(bag) }
+    }
+
+    holds.push(hold)
+  }
+
+  (week.records, holds)
 }
 
 // The rest is for trying one departure by itself.

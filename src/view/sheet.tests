@@ -1,0 +1,29 @@
+import /src/clock
+import /src/helpers { week_with_holds }
+import /src/levels { Level }
+
+fn opened_sheet(known: Records, leg: Leg) -> Text {
+  var place = Desk.new(clock.today), session = ui.Session.new((32, height))
+  place.go_to(known, leg.departs)
+  place.open_sheet(known)
+  session.render((edit provider) => with ui.View = edit provider { panel(place, known) }).text()
+}
+
+// Returns the weight in the row that has this title, if there is one.
+fn kg_in_row(sheet: Str, title: Str) -> Int? {
+  row = try sheet.replace("│", "").lines().first_where(line => line.starts_with(title))
+  (try row.words().last()).to_int()
+}
+
+test "the room for strays is what the booked bags really leave" (seed: Int, level: Level) {
+  (known, holds) = week_with_holds(seed, level)
+  unflown = Records { ..known, sheets: [] }
+  for at, leg in known.legs {
+    room = leg.limit_kg - holds[at].sum(bag => if bag.is_stray { 0 } else { bag.kg })
+    shown = kg_in_row(opened_sheet(known, leg), "Room for strays")
+
+    // The player looks ahead by this figure, so every leg today has to have it.
+    if shown is not none or clock.day_of(leg.departs) == clock.today { expect shown == room }
+    expect kg_in_row(opened_sheet(unflown, leg), "Room for strays") == shown
+  }
+}
