@@ -24,5 +24,6 @@ SPEC.md is a short brief, so these were decided here.
 - No two planes take off or land in the same minute, and none does on the hour.
 - A catch at the second search earns two stars, and a later one earns one. Waiting costs none.
 - A search that misses gives the weights of the other strays in that shed.
+- A leg that a missing bag was booked on gives its "Room if all fly", and not its "Room for strays", since that bag may have come off and left more.
 - An island's filter shows both its departures and, dimmed, its arrivals.
 - Nothing is saved. A level and a case number always give the same case.

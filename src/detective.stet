@@ -80,7 +80,7 @@ fn may_be_left(known: Records, bag: Bag, leg: Leg) -> Bool {
 
 // The booked bags that nobody has reported missing, which must all have flown.
 fn ordinary_load(known: Records, leg: Leg) -> Load {
-  missing = ([known.suitcase] + known.also_missing).filter(booking => booking.covers(leg))
+  missing = known.missing_on(leg)
   Load {
     pieces: leg.booked.pieces - missing.size,
     kg: leg.booked.kg - missing.sum(booking => booking.kg),

@@ -39,3 +39,8 @@ pub data Records {
 }
 
 pub fn Records.legs_of(self, flight: Int) -> List<Leg> { @legs.filter(leg => leg.flight == flight) }
+
+// Returns the bags in the case file that were booked on this leg.
+pub fn Records.missing_on(self, leg: Leg) -> List<Booking> {
+  ([@suitcase] + @also_missing).filter(booking => booking.covers(leg))
+}

@@ -63,7 +63,7 @@ fn squeezed(screen: Str) -> Text { screen.words().list().join(" ") }
 test "a sheet shows its figures once it's opened" {
   expect not screen_after(down).contains("Really aboard")
   screen = squeezed(screen_after("{down}\r"))
-  for figure in ["Limit 90", "Booked 2 28", "strays 62", "aboard 1 8", "Difference -1 -20"] {
+  for figure in ["Limit 90", "Booked 2 28", "all fly 62", "aboard 1 8", "Difference -1 -20"] {
     expect screen.contains(figure)
   }
 
@@ -81,7 +81,7 @@ test "a sheet doesn't deny that there was room for a stray that flew" {
   var app = App.new(:chief, 1, 0), session = ui.Session.new((80, 24))
   screen = squeezed(screen_of(edit app, edit session, "\r\r{down.repeat(45)}\r"))
   expect screen.contains("Skua 156") and screen.contains("Difference 0 0")
-  expect not screen.contains("Room for strays 12")
+  expect screen.contains("Room if all fly 12") and not screen.contains("Room for strays")
 }
 
 test "a plane that hasn't left shows its bookings, but not what will be aboard" {

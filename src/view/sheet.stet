@@ -22,7 +22,7 @@ pub fn panel(place: Desk, known: Records) {
       ui.label("")
       ink.line([run("Enter", ink.key), run(" opens the sheet.")])
     } else {
-      figures(leg, aboard)
+      figures(known, leg, aboard)
     }
   })
 }
@@ -42,7 +42,7 @@ fn lit(is_on: Bool) -> Style {
   if is_on { ink.strong } else { ink.faint }
 }
 
-fn figures(leg: Leg, sheet: Load?) {
+fn figures(known: Records, leg: Leg, sheet: Load?) {
   figure_row("", "Pieces", "kg", ink.faint)
   figure_row("Limit", "", "{leg.limit_kg}", ink.plain)
   figure_row("Booked", "{leg.booked.pieces}", "{leg.booked.kg}", ink.plain)
@@ -50,7 +50,9 @@ fn figures(leg: Leg, sheet: Load?) {
   if room < 0 {
     figure_row("Overweight by", "", "{-room}", ink.bad)
   } else {
-    figure_row("Room for strays", "", "{room}", ink.plain)
+    // A missing bag may have come off by now, and left more room than the bookings do.
+    title = if known.missing_on(leg).is_empty() { "Room for strays" } else { "Room if all fly" }
+    figure_row(title, "", "{room}", ink.plain)
   }
 
   ui.separator()
