@@ -86,8 +86,11 @@ test "the handbook is right about sheds" {
 test "the handbook is right about sheets" {
   expect says("Sheets", [
     "They never lie.",
-    "A difference of -1 -20 is a booked 20 kg bag that isn't aboard,",
-    "and +2 +37 is two strays that weigh 37 kg between them.",
+    "A difference is the strays aboard, less the booked bags that aren't.",
+    "So +2 +37 is two strays of 37 kg in all, unless the flight is in the case file.",
+    "There a missing 20 kg bag shows as -1 -20,",
+    "or as 0 +3 with a 23 kg stray in its place,",
+    "or not at all with a stray of its own weight.",
   ])
 
   known = small_airline_at(8).records
@@ -96,6 +99,12 @@ test "the handbook is right about sheets" {
   var strays = [stray(20), stray(17)]
   (sheet, _) = handling.fly(edit strays, middle_leg, hasty, [])
   expect sheet.minus(middle_leg.booked) == Load { pieces: 2, kg: 37 }
+
+  for (kg, difference) in [(23, 3), (20, 0)] {
+    var in_its_place = [stray(kg)]
+    (aboard, _) = handling.fly(edit in_its_place, middle_leg, hasty, [])
+    expect aboard.minus(Load { pieces: 1, kg: 20 }) == Load { pieces: 0, kg: difference }
+  }
 }
 
 test "the handbook is right about searches" {
