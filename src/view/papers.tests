@@ -3,6 +3,7 @@ import /src/detective
 import /src/game { Game }
 import /src/handling { Bag, Fate, Tag }
 import /src/helpers { flown, hasty, middle_leg, passing_through, small_airline_at, stray }
+import /src/levels { Level }
 import /src/timetable { Leg, Load }
 
 fn says(topic: Str, sentences: [Str]) -> Bool {
@@ -172,3 +173,15 @@ test "a hasty crew can unload just the bags that the handbook warns of" {
   is_warned_of = bag.spot is :hold(tag) and tag.to == leg.to
   expect (flown([bag], leg, hasty, [0])[0].island == leg.from) == is_warned_of
 }
+
+test "every sheet's difference means what the handbook says" (seed: Int, level: Level) {
+  expect has_words("+2 +37 is two strays")
+  (known, holds) = helpers.week_with_holds(seed, level)
+  for at, leg in known.legs {
+    difference = known.sheets[at].minus(leg.booked)
+    strays = load_of(holds[at].filter(bag => bag.is_stray))
+    if difference.pieces >= 0 { expect difference == strays }
+  }
+}
+
+fn load_of(bags: [Bag]) -> Load { Load { pieces: bags.size, kg: bags.sum(bag => bag.kg) } }
