@@ -9,7 +9,7 @@ It needs a terminal of at least 80 by 24.
 
 ## How to play
 1. Find the suitcase's flight and open its sheets. A difference of `-1 -21` means that a booked 21 kg bag wasn't aboard, so that's where it came off.
-2. Pick that island, read its crew's habit, and open the sheets of the planes that suit it. `+1 +21` is your bag riding as a stray, and `+2 +43` may be your bag with a 22 kg one.
+2. Pick that island, read its crew's habit, and open the sheets of the planes that suit it. `+1 +21` is your bag riding as a stray, and `+2 +43` may be your bag with a 22 kg one. On a flight in the case file, allow for the bag that missed it: `0 +3` may be yours in the place of an 18 kg one.
 3. When you reach the present, look ahead at the flights that are due. Search the shed where the bag will be when the hour ends, or wait if it will be in the air.
 
 A catch at the first search earns three stars. The handbook (`h`) has the handling rules.

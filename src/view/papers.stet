@@ -67,7 +67,7 @@ const handbook_entries = [
   ),
   (
     "Sheets",
-    "They never lie. A difference of -1 -20 is a booked 20 kg bag that isn't aboard, and +2 +37 is two strays that weigh 37 kg between them.",
+    "They never lie. A difference is the strays aboard, less the booked bags that aren't. So +2 +37 is two strays of 37 kg in all, unless the flight is in the case file. There a missing 20 kg bag shows as -1 -20, or as 0 +3 with a 23 kg stray in its place, or not at all with a stray of its own weight.",
   ),
   (
     "Searches",

@@ -175,12 +175,16 @@ test "a hasty crew can unload just the bags that the handbook warns of" {
 }
 
 test "every sheet's difference means what the handbook says" (seed: Int, level: Level) {
-  expect has_words("+2 +37 is two strays")
+  expect has_words("the strays aboard, less the booked bags that aren't")
+  expect has_words("two strays of 37 kg in all, unless the flight is in the case file")
   (known, holds) = helpers.week_with_holds(seed, level)
+  in_case_file = ([known.suitcase] + known.also_missing).map(booking => booking.flight)
   for at, leg in known.legs {
     difference = known.sheets[at].minus(leg.booked)
     strays = load_of(holds[at].filter(bag => bag.is_stray))
-    if difference.pieces >= 0 { expect difference == strays }
+    not_aboard = leg.booked.minus(load_of(holds[at].filter(bag => not bag.is_stray)))
+    expect difference == strays.minus(not_aboard)
+    if not in_case_file.has(leg.flight) { expect difference == strays }
   }
 }
 
