@@ -59,7 +59,7 @@ pub fn generate(edit rng: Rng, first_day: Day) -> List<Leg> {
 // Adds one plane's flights for a day, and returns where it spends the night.
 fn add_day(edit legs: List<Leg>, edit rng: Rng, plane: Plane, day: Day, base: Island) -> Island {
   // Everything takes a multiple of five minutes, and each plane is offset by its own one to four.
-  // So no two planes move in the same minute, or on the hour, and the player never faces a tie.
+  // So no two planes move in the same minute, or on the hour.
   var time = day.at(opening_hour) + 5 * rng.below(8) + Int(plane) + 1
   var flight = 100 * (Int(day) + 1) + 25 * Int(plane)
   var island = base

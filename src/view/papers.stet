@@ -63,7 +63,7 @@ const handbook_entries = [
   ),
   (
     "Sheds",
-    "A bag that's left behind or unloaded early reaches the shed as that plane leaves, unless it was there already: then its wait goes on.",
+    "A bag that's left behind or unloaded early reaches the shed as that plane leaves, unless it was there already: then its wait goes on. A wait of exactly two hours is long enough.",
   ),
   (
     "Sheets",

@@ -1,6 +1,7 @@
 // Each entry of the handbook is quoted in full, beside examples of the game doing what it says.
 import /src/detective
 import /src/game { Game }
+import /src/habits { Crew }
 import /src/handling { Bag, Fate, Tag }
 import /src/helpers { flown, hasty, middle_leg, passing_through, small_airline_at, stray }
 import /src/levels { Level }
@@ -72,16 +73,21 @@ test "the handbook is right about haste" {
 }
 
 test "the handbook is right about sheds" {
+  expect says("Sheds", [
+    "A bag that's left behind or unloaded early reaches the shed as that plane leaves,",
+    "unless it was there already: then its wait goes on.",
+    "A wait of exactly two hours is long enough.",
+  ])
+
   landed = flown([stray(20)], Leg { ..middle_leg, last_stop: :cawdy })[0]
   expect landed.spot is :shed and landed.since == middle_leg.lands
 
   left = flown([passing_through(60, :dunna), stray(60)], middle_leg)
   expect left == [Bag { ..stray(60), since: middle_leg.departs }, stray(60)]
 
-  expect says("Sheds", [
-    "A bag that's left behind or unloaded early reaches the shed as that plane leaves,",
-    "unless it was there already: then its wait goes on.",
-  ])
+  waiting = [120, 119].map(minutes => Bag { ..stray(20), since: middle_leg.departs - minutes })
+  sent = flown(waiting, middle_leg, Crew { habit: :rested, is_hasty: false })
+  expect sent[0].island is :cawdy and sent[1].island is :brill
 }
 
 test "the handbook is right about sheets" {
