@@ -1,5 +1,6 @@
 // What the screen shows. Keys go to the App, and the pages in view/ only read it.
 import extra/term_ui as ui
+import ./airline { Airline }
 import ./app { App }
 import ./play { Play }
 import ./view/chart
@@ -16,6 +17,9 @@ const time_per_replayed_minute = 40ms
 
 pub fn show(edit app: App) {
   claim never uses App.open except [App.press]
+
+  // No page looks ahead by flying the planes on a copy of the case.
+  claim never uses Airline.run_for except [App.press]
 
   ui.intercept_keys(event => {
     // The App only gets the key that was typed, and never gets it twice.
