@@ -84,6 +84,12 @@ test "a sheet doesn't deny that there was room for a stray that flew" {
   expect screen.contains("Room if all fly 12") and not screen.contains("Room for strays")
 }
 
+test "the list notes a stray that flew in the place of a lighter bag" {
+  var app = App.new(:trainee, 53, 0), session = ui.Session.new((80, 24))
+  screen = squeezed(screen_of(edit app, edit session, "\r\r{down.repeat(42)}\r"))
+  expect screen.contains("Cawdy → Fenn 15:42 0 +9") and screen.contains("Difference 0 +9")
+}
+
 test "a plane that hasn't left shows its bookings, but not what will be aboard" {
   screen = squeezed(screen_after("n\r"))
   expect screen.contains("Room for strays 90") and screen.contains("hasn't left yet")
@@ -108,6 +114,11 @@ test "a search is confirmed first, takes an hour, and says what it turned up" {
   expect screen_after("s2{go}").contains("Brill's shed had only other people's bags: 15 kg.")
   expect screen_after("s3{go}").contains("Cawdy's shed had no strays")
   expect squeezed(screen_after("s2{go}\r")).contains("Sat 13:00 The Dinghy sails at 15:00 ■■□")
+}
+
+test "each report counts down to the sailing" {
+  expect screen_after("w{go}").contains("sails in 2 hours.")
+  expect screen_after("w{go}\rw{go}").contains("sails in 1 hour.")
 }
 
 test "the order that's highlighted is the one that Enter carries out" {
@@ -150,6 +161,27 @@ test "a catch is scored, and the suitcase's trail is told" {
 test "the ship sails after the last hour, and the trail shows what was missed" {
   screen = screen_after("w{go}\rs5{go}\rs5{go}")
   expect screen.contains("The Dinghy has sailed.") and screen.contains("Flew on 305, Eskay → Cawdy")
+}
+
+test "a trail that's too long for the screen scrolls, and has every step" {
+  var app = App.new(:chief, 35, 0), session = ui.Session.new((80, 24))
+  top = screen_of(edit app, edit session, "\r{"\rw{go}".repeat(3)}")
+  bottom = screen_of(edit app, edit session, each(down.repeat(20), "\x1b[6~", "\x1b[F"))
+  lines = top.lines() + bottom.lines()
+  expect not top.contains("428") and bottom.contains("428")  // its last flight
+
+  play = app.play else panic("the case is still open")
+  trail = play.case.game.trail() else panic("the ship has sailed")
+  for step in trail {
+    leg = step.leg
+    place = if step.fate is :carried {
+      "{leg.from.title} → {leg.to.title}"
+    } else {
+      "at {leg.from.title}"
+    }
+
+    expect lines.any(line => line.contains("{leg.flight}") and line.contains(place))
+  }
 }
 
 test "the case file has the missing bags, and every crew's habits" {
