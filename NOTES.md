@@ -6,6 +6,10 @@ SPEC.md is a short brief, so these were decided here.
 - **Does a caught bag still have to reach the ship?** No. Catching it wins, even in the hour that ends as the ship sails.
 - **What does "leaves time to win" promise?** More than that a lucky guess could win. A player who reads the records can be certain of a shed before the ship sails.
 - **May the player count on today's booked bags flying?** Yes, and the case file says so. Otherwise a hasty crew might make room on a full plane, and some cases could need a guess.
+- **Should a search's report be kept?** It's shown once, so an Enter that's meant to skip the replay can put it away unread. No case needs it. The case file could list the reports.
+- **Should q ask first?** It quits at once, and it's next to w. The case can be dealt again by its number, but the pencil marks are lost.
+- **What should s offer when no island is picked?** A wait, so s and Enter spend an hour with no search. It could offer nothing until a shed is chosen.
+- **What should a terminal under 80 by 24 show?** Whatever fits, and at 77 columns a sheet's weights don't. It could ask for a larger window.
 
 ## Rules that must always hold
 1. The suitcase only moves on a listed flight, and only as the habits that I'm shown allow.

@@ -28,12 +28,12 @@ A catch at the first search earns three stars. The handbook (`h`) has the handli
 
 ## What's proved
 **The bags.** These hold for the whole week, from check-in to the present.
-- A bag changes island only on a listed leg, and arrives where and when that leg does. It rides to the stop on its tag, and a stray is tagged to its flight's last stop.
+- A bag changes island only on a listed leg, and arrives where and when that leg does. On landing it stays in the hold unless that's the stop on its tag, and a stray is tagged to its flight's last stop.
 - A bag is loaded only if it's on that island in time, and its tag or the crew's habit calls for it. Such a bag stays behind only if the plane is overweight or a hasty crew unloads it one stop early.
 - An overweight plane leaves strays first, and the heaviest first, until it fits and no further.
 - A bag that's left behind or unloaded early reaches the shed as that plane leaves, and is then a stray. One that never left the shed keeps its arrival time.
 - A leg has a load sheet just when its plane has left. The sheet has the count and weight of exactly the bags that the leg moved, and is never rewritten.
-- The trail has just the departures that touched the suitcase, and isn't given out until the case is over.
+- The trail has just the departures that touched the suitcase, and isn't given out until the case is over. No page can run the planes ahead to find it out.
 
 **Your hours.**
 - Within a case, no key changes the clock or the bags except the Enter that confirms a search or a wait. That carries out the chosen order, once. It takes exactly one hour, and the clock never passes the sailing.
@@ -49,7 +49,7 @@ The proofs start where a key reaches the game, and stop at the game's state, so 
 ## What's only tested
 - That the detective never guesses. It's compared with test/reader.stet, a second player that calls none of the game's handling rules, takes each habit from its wording, and keeps track of every way that the missing bags could have gone.
 - That dealing always comes up with a case. slow/every_case.stet deals all 29,997 that can be picked at random, and has both players win each, which takes about three minutes.
-- That the words match the rules. Each habit is tried against its wording, and each entry of the handbook is quoted beside examples of the game doing what it says.
+- That the words match the rules. Each habit is tried against its wording, and each entry of the handbook is quoted beside examples of the game doing what it says. Its words on haste and sheds are tried on every kind of bag, and a sheet's difference and room for strays are compared with what was aboard over whole weeks.
 - That the screen shows every fact that the detective uses, and highlights the order that's chosen.
 - That the routes and the booked figures make sense, and that only the bags in the case file go astray, all before today.
 - The filters, the stars, the telling of the trail and the rest of the screen.
