@@ -33,7 +33,7 @@ A catch at the first search earns three stars. The handbook (`h`) has the handli
 - An overweight plane leaves strays first, and the heaviest first, until it fits and no further.
 - A bag that's left behind or unloaded early reaches the shed as that plane leaves, and is then a stray. One that never left the shed keeps its arrival time.
 - A leg has a load sheet just when its plane has left. The sheet has the count and weight of exactly the bags that the leg moved, and is never rewritten.
-- The trail has just the departures that touched the suitcase, and isn't given out until the case is over. No page can run the planes ahead to find it out.
+- The trail has just the departures that touched the suitcase, and isn't given out until the case is over. Drawing a page never runs the airline's clock, even on a copy.
 
 **Your hours.**
 - Within a case, no key changes the clock or the bags except the Enter that confirms a search or a wait. That carries out the chosen order, once. It takes exactly one hour, and the clock never passes the sailing.
