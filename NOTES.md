@@ -1,15 +1,7 @@
 # Notes
 
 ## Open questions
-SPEC.md is a short brief, so these were decided here.
-- **When does a search look?** At the end of its hour. A bag that lands during the hour is found, and one that flies out during the hour is missed.
-- **Does a caught bag still have to reach the ship?** No. Catching it wins, even in the hour that ends as the ship sails.
-- **What does "leaves time to win" promise?** More than that a lucky guess could win. A player who reads the records can be certain of a shed before the ship sails.
-- **May the player count on today's booked bags flying?** Yes, and the case file says so. Otherwise a hasty crew might make room on a full plane, and some cases could need a guess.
-- **Should a search's report be kept?** It's shown once, so an Enter that's meant to skip the replay can put it away unread. No case needs it. The case file could list the reports.
-- **Should q ask first?** It quits at once, and it's next to w. The case can be dealt again by its number, but the pencil marks are lost.
-- **What should s offer when no island is picked?** A wait, so s and Enter spend an hour with no search. It could offer nothing until a shed is chosen.
-- **What should a terminal under 80 by 24 show?** Whatever fits, and at 77 columns a sheet's weights don't. It could ask for a larger window.
+- **Does a catch at the first search start "Your searches"?** No. A catch has no line there, so the section would be an empty heading. It starts with the first miss.
 
 ## Rules that must always hold
 1. The suitcase only moves on a listed flight, and only as the habits that I'm shown allow.
@@ -18,8 +10,15 @@ SPEC.md is a short brief, so these were decided here.
 4. Every case can be won from the records, before the ship sails and without guessing.
 5. A search finds the suitcase if it's in that shed when the hour ends, and never otherwise.
 6. I can't see a load sheet before its plane has left.
+7. An hour is only spent by Enter on an order that I chose and can see.
+8. Until I've seen its ending, no letter key ends my case unless I've been asked and said yes.
+9. The case file tells me just what my searches reported, and nothing more about where a bag is.
 
 ## Other rules
+- A search looks at the end of its hour. A bag that lands during the hour is found, and one that flies out during the hour is missed.
+- A catch wins, even in the hour that ends as the ship sails. The bag doesn't have to reach the ship.
+- "Time to win" means without guessing: a player who reads the records can be certain of a shed before the ship sails.
+- Today's booked bags all fly, and the case file says so.
 - A hasty crew unloads about half of the strays that it could. Those slips are fixed when the case is dealt, and nothing that the player does changes where a bag goes.
 - No booked bag goes astray except those in the case file, and those all did before today. Other people's strays are never claimed.
 - In every case the suitcase flies during the first hour, and again in a later one.
@@ -30,4 +29,9 @@ SPEC.md is a short brief, so these were decided here.
 - A search that misses gives the weights of the other strays in that shed.
 - A leg that a missing bag was booked on gives its "Room if all fly", and not its "Room for strays", since that bag may have come off and left more.
 - An island's filter shows both its departures and, dimmed, its arrivals.
+- The clock, the sailing and every hour's square always show whole, with a space before the clock. A case number that has no room is shortened with `…`.
+- The case file ends with "Your searches": a line for each search that missed, oldest first, with the time that it ended and the words of its report. Waits aren't listed. When the case file has to scroll, its key line says how.
+- From the opening of a case until its ending has been shown, q asks first. The question gives the level and the whole case number, and says that the pencil marks will be lost. `y` quits with exit code 0, and any other key only puts the question away. Ctrl-C and signals never ask.
+- With an island picked, s offers to search it. With none, the orders open with nothing chosen and say to choose one. Enter then does nothing, ↓ chooses Avoa and ↑ the wait. The desk's key line shows `w wait` while the case is open.
+- Under 80 columns or 24 rows, there's only a notice of the size that's needed and the size that there is, wrapped to fit. No key reaches the game, though q and Ctrl-C work. Once there's room, the player is back where they were.
 - Nothing is saved. A level and a case number always give the same case.
