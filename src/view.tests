@@ -109,6 +109,18 @@ test "the header has the time, the sailing and what's lost" {
   expect screen.contains("Lost 20 kg on Sat's 300, Avoa to Cawdy Other strays 15 kg")
 }
 
+test "a long case number leaves room for the clock and all five hours" {
+  var app = App.new(:trainee, 10000000000000002, 0), session = ui.Session.new((80, 24))
+  expect screen_of(edit app, edit session, "\r\r").lines()[0]
+    == " Trainee case 1000000000000… Sat 09:00   The Southern Star sails at 14:00 ■■■■■"
+}
+
+test "a short case number is shown whole, with the clock at the right" {
+  var app = App.new(:chief, 1, 0), session = ui.Session.new((80, 24))
+  expect screen_of(edit app, edit session, "\r\r").lines()[0]
+    == " Chief case 1                  Sat 10:00   The Southern Star sails at 13:00 ■■■"
+}
+
 test "a search is confirmed first, takes an hour, and says what it turned up" {
   expect screen_after("s2").contains("be in at 13:00?") and screen_after("s2").contains("Sat 12:00")
   expect screen_after("s2{go}").contains("Brill's shed had only other people's bags: 15 kg.")
