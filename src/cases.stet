@@ -20,7 +20,7 @@ const owners = [
 ]
 
 const looks = ["green", "tartan", "battered", "yellow", "polka-dot", "leather", "striped", "wicker"]
-const ships = ["Coral Queen", "Halcyon", "Marigold", "Blue Duchess", "Southern Star", "Nereid"]
+pub const ships = ["Coral Queen", "Halcyon", "Marigold", "Blue Duchess", "Southern Star", "Nereid"]
 
 const contents = [
   "a wedding dress, only slightly creased",

@@ -2,6 +2,7 @@
 import extra/tui { Frame, Style }
 import ./cases
 import ./clock
+import ./game { Game }
 import ./helpers { small_case }
 import ./islands { Island }
 import ./levels { Level }
@@ -119,6 +120,37 @@ test "a short case number is shown whole, with the clock at the right" {
   var app = App.new(:chief, 1, 0), session = ui.Session.new((80, 24))
   expect screen_of(edit app, edit session, "\r\r").lines()[0]
     == " Chief case 1                  Sat 10:00   The Southern Star sails at 13:00 ■■■"
+}
+
+test "on every page of any case, only the case number is ever cut short" {
+  set_time_limit(120s)
+  (level, ship, columns) = (each(Level.all), each(cases.ships), each(80, 83))
+  number = Size.largest() % 10.pow(each(1..=17))
+  var app = App.new(level, number, 0), session = ui.Session.new((columns, 24))
+  app.open(cases.Case {
+    level,
+    number,
+    story: cases.Story { ..small_case().story, ship },
+    game: Game.new(helpers.small_airline_at(9), level.hours),
+  })
+
+  name = " {level.title} case {number}"
+  for keys in ["", "h", "\r", "w", "\r", "\r", "\rw{go}".repeat(level.hours - 1)] {
+    screen = screen_of(edit app, edit session, keys)
+    play = app.play else panic("the case is still open")
+    game = play.case.game
+    squares = "■".repeat(game.hours_left) + "□".repeat(level.hours - game.hours_left)
+    now = clock.day_and_time_text(play.shown_time())
+    times = " {now}   The {ship} sails at {clock.time_text(game.sails)} {squares}"
+    top = screen.lines()[0]
+    expect top.ends_with(times)
+
+    // The last column is a margin.
+    room = columns - 1 - times.char_count()
+    expect top.trim_suffix(times).trim_end()
+      == if name.size <= room { name } else { "{name[..room - 1]}…" }
+    expect not screen[top.size..].contains("…")
+  }
 }
 
 test "a search is confirmed first, takes an hour, and says what it turned up" {
