@@ -7,10 +7,10 @@ import ./ink { run }
 pub fn show(case: Case, time: Minute) {
   game = case.game
   ui.row(() => {
-    ink.line([run(" {case.level.title} case {case.number}", ink.strong)])
-    ui.spacer()
+    // This gets the room that the times leave, so it's the case number that's shortened.
+    ui.label(" {case.level.title} case {case.number}", style: ink.strong, width: :fill)
     ink.line([
-      run(clock.day_and_time_text(time), ink.strong),
+      run(" {clock.day_and_time_text(time)}", ink.strong),
       run("   The {case.story.ship} sails at {clock.time_text(game.sails)} "),
       run("■".repeat(game.hours_left), if game.hours_left > 1 { ink.good } else { ink.bad }),
       run("{"□".repeat(game.reports.size)} ", ink.faint),
