@@ -101,6 +101,16 @@ pub fn Game.after(self, order: Order) -> Game {
   next
 }
 
+// Returns the reports of the searches that didn't find the suitcase, oldest first.
+pub fn Game.misses(self) -> List<Report> {
+  // They're all of the searches but a catch, which is always the last.
+  claim @reports.filter(report => report.order is :search(_))
+    == result + @reports.last_items(if @is_found { 1 } else { 0 })
+
+  missed = if @is_found { @reports[..@reports.size - 1] } else { @reports[..] }
+  missed.filter(report => report.order is :search(_))
+}
+
 // Three stars for a catch at the first search, and one fewer for each of the first two misses.
 pub fn Game.stars(self) -> Size {
   if not @is_found { return 0 }

@@ -44,8 +44,10 @@ fn draw(play: Play) {
   header.show(play.case, play.shown_time())
   match play.page {
     :case_file => {
-      papers.case_file(play.case)
-      ink.key_line([("Enter", "to the records"), ("h", "handbook: how to play"), ("q", "quit")])
+      has_to_scroll = papers.case_file(play.case)
+      var keys: List<(Str, Str)> = [("Enter", "to the records")]
+      if has_to_scroll { keys.push(("↑↓", "scroll")) }
+      ink.key_line(keys + [("h", "handbook: how to play"), ("q", "quit")])
     }
     :handbook => {
       papers.handbook()

@@ -246,6 +246,82 @@ test "the header has every other stray's weight, and the case file points out a 
   expect twins.size == 1 and twins[0].contains("{known.suitcase.kg} kg, from")
 }
 
+// The desk of Chief case 1, at ten o'clock.
+fn chief_desk() -> (App, ui.Session) {
+  var app = App.new(:chief, 1, 0), session = ui.Session.new((80, 24))
+  _ = screen_of(edit app, edit session, "\r\r")
+  (app, session)
+}
+
+// Returns the rows of text that are inside a page's border.
+fn paper_rows(screen: Str) -> List<Text> {
+  screen.lines()
+    .filter(line => line.starts_with("│"))
+    .map(line => squeezed(line.replace("│", "").replace("┃", "")))
+    .filter(row => not row.is_empty())
+}
+
+test "the case file ends with the searches that missed, and scrolls to them" {
+  var (app, session) = chief_desk()
+  before = screen_of(edit app, edit session, "c")
+  expect not before.contains("Your searches") and not before.contains("scroll")
+
+  top = screen_of(edit app, edit session, "\rs3{go}\rs2{go}\rc")
+  expect top.lines()[23].contains("↑↓ scroll")
+  for island in Island.all { expect top.contains("{island.number()} {island.title}") }
+
+  bottom = screen_of(edit app, edit session, each(down.repeat(4), "\x1b[6~", "\x1b[F"))
+  expect paper_rows(bottom).last_items(3) == [
+    "Your searches",
+    "11:00 Cawdy's shed had only other people's bags: 17 kg.",
+    "12:00 Brill's shed had no strays in it at all.",
+  ]
+}
+
+test "a wait and a catch aren't among the searches" {
+  var (app, session) = chief_desk()
+  expect not screen_of(edit app, edit session, "w{go}\rc\x1b[F").contains("Your searches")
+  ending = screen_of(edit app, edit session, "\rs5{go}")
+  expect ending.contains("Sat 12:00") and ending.contains("★★★")
+  _ = screen_of(edit app, edit session, "\x1b")
+  file = screen_of(edit app, edit session, "c\x1b[F")
+  expect file.contains("Case file") and not file.contains("Your searches")
+}
+
+test "the case file says how to scroll just when it has to" {
+  (level, misses) = (each(Level.all), each(0..=2))
+  var app = App.new(level, 1, 0), session = ui.Session.new((each(80, 120), each(24..=28)))
+  top = screen_of(edit app, edit session, "\r\r{"s8{go}\r".repeat(misses)}c")
+  bottom = screen_of(edit app, edit session, "\x1b[F")
+  expect top.contains("Case file") and top.contains("↑↓ scroll") == (bottom != top)
+}
+
+test "whatever is ordered, the case file only gains the reports of the searches that missed" {
+  var app = small_app(), session = ui.Session.new((80, 30))
+  var expected = paper_rows(screen_of(edit app, edit session, ""))
+  for ended in ["13:00", "14:00", "15:00"] {
+    order = each("w", "2", "3", "5")
+    screen = squeezed(screen_of(edit app, edit session, "\rw{order}{go}"))
+    is_found = screen.contains("Found")
+    if order != "w" and not is_found {
+      report = match order {
+        "2" => "Brill's shed had only other people's bags: 15 kg."
+        "3" => "Cawdy's shed had no strays in it at all."
+        else => "Eskay's shed had no strays in it at all."
+      }
+
+      // The last hour leads to the ending, and not to a report.
+      expect screen.contains(report) or ended == "15:00"
+      expected.push_unique("Your searches")
+      expected.push("{ended} {report}")
+    }
+
+    _ = screen_of(edit app, edit session, "\x1b")
+    expect paper_rows(screen_of(edit app, edit session, "c")) == expected
+    if is_found { return }
+  }
+}
+
 test "the handbook fits on one screen, and opens from the desk or the case file" {
   keys = each("h", "?", "ch")
   expect screen_after(keys).contains("misses its flight")

@@ -4,11 +4,17 @@
 import extra/term_ui as ui
 import /src/cases { Case }
 import /src/clock
+import /src/game { Game, Report }
 import /src/islands { Island }
 import /src/records { Booking }
 import ./ink { run }
+import ./orders
 
-pub fn case_file(case: Case) {
+// Returns whether it's too long to be shown without scrolling.
+pub fn case_file(case: Case) -> Bool {
+  // It never gives the trail away, even once the case is over.
+  claim never uses Game.trail
+
   (story, known) = (case.story, case.game.records())
   sheet_of_paper("Case file", () => {
     ui.styled_text([
@@ -41,6 +47,21 @@ pub fn case_file(case: Case) {
         ])
       }
     })
+
+    searches(case.game.misses())
+  })
+}
+
+fn searches(misses: [Report]) {
+  if misses.is_empty() { return }
+  ui.column(() => {
+    ui.label("Your searches", style: ink.strong)
+    for report in misses {
+      ink.line([
+        run(clock.time_text(report.ended), ink.faint),
+        run("  {orders.report_text(report)}"),
+      ])
+    }
   })
 }
 
@@ -76,7 +97,7 @@ const handbook_entries = [
 ]
 
 pub fn handbook() {
-  sheet_of_paper(
+  _ = sheet_of_paper(
     "Baggage handbook",
     () => ui.column(
       () => for (topic, rule) in handbook_entries {
@@ -89,11 +110,15 @@ pub fn handbook() {
   )
 }
 
-fn sheet_of_paper(title: Str, children: fn()) {
-  ui.panel(
-    title,
-    height: :fill,
-    padding: (1, 0),
-    () => ui.scroll(title, () => ui.column(gap: 1, children)),
-  )
+// Returns whether it has to scroll.
+fn sheet_of_paper(title: Str, children: fn()) -> Bool {
+  var has_to_scroll = false
+  ui.panel(title, height: :fill, padding: (1, 0), () => ui.with_size((_, rows_shown) => {
+    ui.scroll(title, () => ui.with_size(height: :fit, (_, rows) => {
+      has_to_scroll = rows > rows_shown
+      ui.column(gap: 1, children)
+    }))
+  }))
+
+  has_to_scroll
 }
