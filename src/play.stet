@@ -12,7 +12,7 @@ pub type Page =
   | case_file
   | handbook
   | desk
-  | ordering(Order)
+  | ordering(Order?)      // The orders, and the one that's chosen.
   | passing(Order, Size)  // A replay of the hour that was just spent, this many minutes in.
   | report
   | ending
@@ -32,30 +32,41 @@ pub fn Play.new(take case: Case) -> Play {
 
 pub fn Play.press(edit self, key: Key) {
   // Reading is free. Only confirming an order changes the case, and that takes exactly one hour.
-  claim if not (old @page is :ordering(_) and key is :enter) { @case == old @case }
-  claim if old @page is :ordering(_) and key is :enter {
+  claim if not (old @page is :ordering(some(_)) and key is :enter) { @case == old @case }
+  claim if old @page is :ordering(some(_)) and key is :enter {
     was = (old @case).game
     @case.game.now() == was.now() + if was.is_found or was.hours_left == 0 { 0 } else { 60 }
   }
 
   // The order that's carried out is the one that was chosen.
-  claim if old @page is :ordering(order) and key is :enter {
+  claim if old @page is :ordering(some(order)) and key is :enter {
     @case == Case { ..old @case, game: (old @case).game.after(order) }
   }
 
-  // Only s or w at the desk brings up the orders. There, a digit chooses its island, and w a wait.
-  claim if @page is :ordering(_) and old @page is not :ordering(_) {
-    old @page is :desk and key is :char('s' | 'w')
+  // Only s or w at the desk brings up the orders. s chooses the island that's picked, if any.
+  claim if @page is :ordering(chosen) and old @page is not :ordering(_) {
+    old @page is :desk and match key {
+      :char('s') => chosen == @desk.island.map(island => Order.search(island))
+      :char('w') => chosen is some(:wait)
+      else => false
+    }
   }
 
+  // There, a digit chooses its island, and w a wait. Only those and the arrows change the choice.
   claim if old @page is :ordering(_) and key is :char(typed) and typed is '1'..='8' {
-    @page is :ordering(:search(island)) and Int(island) == Int(typed) - Int('1')
+    @page is :ordering(some(:search(island))) and Int(island) == Int(typed) - Int('1')
   }
 
-  claim if old @page is :ordering(_) and key is :char('w') { @page is :ordering(:wait) }
+  claim if old @page is :ordering(_) and key is :char('w') { @page is :ordering(some(:wait)) }
+  claim if old @page is :ordering(was) and @page is :ordering(chosen) and chosen != was {
+    key is :char('1'..='8' | 'w') | :up | :down
+  }
 
   // An order is put away once it's confirmed or canceled, so a second Enter can't repeat it.
-  claim if key is :enter | :escape { @page is not :ordering(_) }
+  claim if key is :escape { @page is not :ordering(_) }
+  claim if key is :enter {
+    if old @page is :ordering(none) { @page is :ordering(none) } else { @page is not :ordering(_) }
+  }
 
   match @page {
     :case_file | :handbook => if key is :enter | :escape {
@@ -64,7 +75,7 @@ pub fn Play.press(edit self, key: Key) {
       @pick_up_paper(key)
     }
     :desk => @press_at_desk(key)
-    :ordering(order) => @press_in_order(order, key)
+    :ordering(chosen) => @press_in_order(chosen, key)
     :passing(_, _) => @end_replay()
     :report => if key is :enter | :escape { @page = :desk }
     :ending => if key is :escape { @page = :desk }
@@ -96,22 +107,24 @@ pub fn Play.shown_time(self) -> Minute {
   if @page is :passing(_, minutes) { now - clock.hour + minutes } else { now }
 }
 
-fn Play.press_in_order(edit self, order: Order, key: Key) {
+fn Play.press_in_order(edit self, chosen: Order?, key: Key) {
   match key {
-    :enter => {
+    :enter => if chosen is some(order) {
       @case.game.spend_hour(order)
       @page = :passing(order, 0)
     }
     :escape => @page = :desk
-    :up => @page = :ordering(neighbor(order, -1))
-    :down => @page = :ordering(neighbor(order, 1))
+    :up => @page = :ordering(neighbor(chosen, -1))
+    :down => @page = :ordering(neighbor(chosen, 1))
     :char('w') => @page = :ordering(:wait)
     else => if island_for(key) is some(island) { @page = :ordering(:search(island)) }
   }
 }
 
-fn neighbor(order: Order, steps: Int) -> Order {
+// With nothing chosen, a step down leads to the first order, and a step up to the last.
+fn neighbor(chosen: Order?, steps: Int) -> Order {
   orders = Island.all.map(island => Order.search(island)) + [Order.wait]
+  order = chosen else return orders[if steps > 0 { 0 } else { orders.size - 1 }]
   at = orders.find(order) else panic("every order is listed")
   orders[(at + steps).floor_mod(orders.size)]
 }
@@ -130,7 +143,7 @@ fn Play.press_at_desk(edit self, key: Key) {
     :enter => @desk.open_sheet(known)
     :char(' ') => @desk.toggle_mark(known)
     :char('n') => @desk.go_to(known, @case.game.now())
-    :char('s') => @offer(if @desk.island is some(island) { :search(island) } else { :wait })
+    :char('s') => @offer(@desk.island.map(island => Order.search(island)))
     :char('w') => @offer(:wait)
     :char('c' | 'h' | '?') => @pick_up_paper(key)
     :char('0') => @desk.choose_island(known, none)
@@ -144,7 +157,7 @@ fn Play.pick_up_paper(edit self, key: Key) {
 }
 
 // Once the case is over there's nothing to order, so the same keys lead back to its ending.
-fn Play.offer(edit self, order: Order) {
+fn Play.offer(edit self, order: Order?) {
   @page = if @case.game.status() is :searching { :ordering(order) } else { :ending }
 }
 

@@ -9,7 +9,7 @@ fn after_keys(keys: [Key]) -> Play {
 
 test "s offers to search the island in hand, and Esc backs out for free" {
   expect after_keys([:char('5'), :char('s')]).page == :ordering(:search(:eskay))
-  expect after_keys([:char('s')]).page == :ordering(:wait)
+  expect after_keys([:char('s')]).page == :ordering(none)
   play = after_keys([:char('s'), :char('5'), :escape, :enter])
   expect play.page is :desk and play.case == small_case()
 }
@@ -17,6 +17,8 @@ test "s offers to search the island in hand, and Esc backs out for free" {
 test "the arrows go round the orders" {
   expect after_keys([:char('w'), :down]).page == :ordering(:search(:avoa))
   expect after_keys([:char('w'), :up]).page == :ordering(:search(:hask))
+  expect after_keys([:char('s'), :down]).page == :ordering(:search(:avoa))
+  expect after_keys([:char('s'), :up]).page == :ordering(:wait)
 }
 
 test "Enter carries out the order that's chosen" {
@@ -27,5 +29,5 @@ test "Enter carries out the order that's chosen" {
 test "the records can be read after the ending, but no more orders given" {
   ended = [Key.char('s'), :char('5'), :enter, :enter]
   expect after_keys(ended + [Key.escape]).page is :desk
-  expect after_keys(ended + [Key.escape, :char('w')]).page is :ending
+  expect after_keys(ended + [Key.escape, :char(each('w', 's'))]).page is :ending
 }

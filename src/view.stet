@@ -54,9 +54,9 @@ fn draw(play: Play) {
       ink.key_line([("Enter", "to the records"), ("c", "case file"), ("q", "quit")])
     }
     :desk => desk_page(play)
-    :ordering(order) => {
+    :ordering(chosen) => {
       desk_page(play)
-      orders.dialog(play.case.game, order)
+      orders.dialog(play.case.game, chosen)
     }
     :passing(order, _) => {
       searched = if order is :search(island) { island } else { none }
@@ -96,14 +96,12 @@ fn desk_page(play: Play) {
     })
   })
 
-  search = if play.case.game.status() is :searching { "search" } else { "ending" }
-  ink.key_line([
-    ("Enter", "open"),
-    ("Space", "mark"),
-    ("n", "now"),
-    ("s", search),
-    ("c", "case"),
-    ("h", "handbook"),
-    ("q", "quit"),
-  ])
+  var keys: List<(Str, Str)> = [("Enter", "open"), ("Space", "mark"), ("n", "now")]
+  if play.case.game.status() is :searching {
+    keys += [("s", "search"), ("w", "wait")]
+  } else {
+    keys.push(("s", "ending"))
+  }
+
+  ink.key_line(keys + [("c", "case"), ("h", "handbook"), ("q", "quit")])
 }

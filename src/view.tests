@@ -8,6 +8,7 @@ import ./islands { Island }
 import ./levels { Level }
 
 const down = "\x1b[B"
+const up = "\x1b[A"
 const go = "\r\r"  // Confirms an order, and skips its replay.
 
 fn small_app() -> App {
@@ -35,6 +36,13 @@ fn rows_in(frame: Frame, is_wanted: fn(Style) -> Bool) -> List<Text> {
 fn screen_after(keys: Str) -> Text {
   var app = small_app(), session = ui.Session.new((80, 24))
   screen_of(edit app, edit session, "\r{keys}")
+}
+
+// The desk of Chief case 1, at ten o'clock.
+fn chief_desk() -> (App, ui.Session) {
+  var app = App.new(:chief, 1, 0), session = ui.Session.new((80, 24))
+  _ = screen_of(edit app, edit session, "\r\r")
+  (app, session)
 }
 
 test "a digit narrows the flights to one island" {
@@ -178,6 +186,33 @@ test "the order that's highlighted is the one that Enter carries out" {
   })
 }
 
+test "s with no island chooses nothing, and Enter waits for a choice" {
+  var (app, session) = chief_desk()
+  frame = frame_of(edit app, edit session, "s\r\r")
+  lit = ui.highlighted_text(frame)
+  expect not lit.contains("Search") and not lit.contains("Wait")
+  expect frame.text().contains("Choose one of these orders.") and frame.text().contains("Sat 10:00")
+  expect not frame.text().contains("go ahead")
+
+  report = screen_of(edit app, edit session, "{down}{go}")
+  expect report.contains("Sat 11:00") and report.contains("Avoa's shed had no strays in it at all.")
+}
+
+test "s offers the island that's picked, and w or ↑ a wait" {
+  var (app, session) = chief_desk()
+  (keys, words) = each(("3s", "Cawdy's shed had"), ("w", "You waited"), ("s{up}", "You waited"))
+  expect not screen_of(edit app, edit session, keys).contains("Choose one")
+  report = screen_of(edit app, edit session, go)
+  expect report.contains("Sat 11:00") and report.contains(words)
+}
+
+test "the desk's key line offers a wait until the case is over" {
+  expect screen_after("").lines()[23]
+    == " Enter open  Space mark  n now  s search  w wait  c case  h handbook  q quit"
+  expect screen_after("s5{go}\x1b").lines()[23]
+    == " Enter open  Space mark  n now  s ending  c case  h handbook  q quit"
+}
+
 test "a day spent reading costs no time, on any page" {
   var app = small_app(), session = ui.Session.new((80, 24))
   _ = screen_of(edit app, edit session, each("", "h", "\r", "\r\r", "\rs5"))
@@ -244,13 +279,6 @@ test "the header has every other stray's weight, and the case file points out a 
   expect screen.contains("Other strays {weights} kg")
   twins = screen.lines().filter(line => line.contains("The same weight!"))
   expect twins.size == 1 and twins[0].contains("{known.suitcase.kg} kg, from")
-}
-
-// The desk of Chief case 1, at ten o'clock.
-fn chief_desk() -> (App, ui.Session) {
-  var app = App.new(:chief, 1, 0), session = ui.Session.new((80, 24))
-  _ = screen_of(edit app, edit session, "\r\r")
-  (app, session)
 }
 
 // Returns the rows of text that are inside a page's border.

@@ -5,7 +5,7 @@ import /src/game { Game, Order, Report }
 import /src/islands { Island }
 import ./ink { run }
 
-pub fn dialog(game: Game, chosen: Order) {
+pub fn dialog(game: Game, chosen: Order?) {
   ends = clock.time_text(game.now() + clock.hour)
   ui.dialog("order", "Spend an hour", width: :fixed(64), () => {
     ui.label(" Which shed will the suitcase be in at {ends}?", style: ink.strong)
@@ -24,9 +24,14 @@ pub fn dialog(game: Game, chosen: Order) {
     }
 
     wait = [run(" w", ink.key), run(" Wait, and read the next hour's sheets".pad_end(59))]
-    ink.line(ink.highlighted(wait, chosen is :wait))
-    ui.label("")
-    ink.key_line([("↑↓", "choose"), ("Enter", "go ahead"), ("Esc", "back to the records")])
+    ink.line(ink.highlighted(wait, chosen == :wait))
+    if chosen is none {
+      ui.label(" Choose one of these orders.", style: ink.suitcase)
+      ink.key_line([("↑↓ 1-8 w", "choose"), ("Esc", "back to the records")])
+    } else {
+      ui.label("")
+      ink.key_line([("↑↓", "choose"), ("Enter", "go ahead"), ("Esc", "back to the records")])
+    }
   })
 }
 
