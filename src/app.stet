@@ -10,9 +10,12 @@ pub type App {
   pub readonly level: Level,
   pub readonly number: Size,
   pub readonly play: Play? = none,
+  pub readonly is_asking: Bool = false,  // whether the player really means to quit
+  pub readonly has_quit: Bool = false,
   rng: Rng,
 }
   claim every pub method except [press, open] { @play?.case == (old @play)?.case }
+  claim every pub method except [press] { @has_quit == old @has_quit }
 
 pub fn App.new(level: Level, number: Size?, seed: Int) -> App {
   var rng = random.new(seed)
@@ -23,8 +26,24 @@ pub fn App.new(level: Level, number: Size?, seed: Int) -> App {
 fn draw_number(edit rng: Rng) -> Size { rng.between(1, cases.numbers_drawn) }
 
 pub fn App.press(edit self, key: Key) {
+  // Until its ending, a case is only lost by a y that answers the question.
+  spec is_yes = old @is_asking and key is :char('y')
+  spec is_mid_case = old @play is some(before) and not before.has_ended()
+  claim if is_mid_case and not is_yes { @play is not none and @has_quit == old @has_quit }
+
+  // q asks in the middle of a case, and otherwise quits. Any answer puts the question away.
+  spec is_q = not old @is_asking and key is :char('q')
+  claim @is_asking == (is_q and is_mid_case)
+  claim @has_quit == (old @has_quit or is_yes or (is_q and not is_mid_case))
+
+  // Neither q nor its answer reaches the game.
+  spec reaches_game = not old @is_asking and key is not :char('q')
+  claim if not reaches_game {
+    @play == old @play and @level == old @level and @number == old @number
+  }
+
   // A case is only put away by n at its ending. Any other key is pressed in it, once.
-  claim if old @play is some(before) {
+  claim if reaches_game and old @play is some(before) {
     if before.page is :ending and key is :char('n') {
       @play is none
     } else {
@@ -33,10 +52,24 @@ pub fn App.press(edit self, key: Key) {
   }
 
   // Enter on the title screen opens the case that's offered, just as it was dealt.
-  claim if old @play is none {
+  claim if reaches_game and old @play is none {
     if key is :enter { @play?.case == cases.deal(old @level, old @number) } else { @play is none }
   }
 
+  if @is_asking {
+    @is_asking = false
+    if key is :char('y') { @has_quit = true }
+  } else if key is :char('q') {
+    if @play is some(play) and not play.has_ended() { @is_asking = true } else { @has_quit = true }
+  } else {
+    @press_in_game(key)
+  }
+}
+
+// Puts the question away, if it's being asked.
+pub fn App.play_on(edit self) { @is_asking = false }
+
+fn App.press_in_game(edit self, key: Key) {
   edit play = @play else return @press_on_title(key)
   if play.page is :ending and key is :char('n') {
     @play = none

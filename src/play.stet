@@ -26,6 +26,11 @@ pub type Play {
   claim if @page is :ending { @case.game.is_found or @case.game.hours_left == 0 }
   claim every pub method except [press] { @case == old @case }
 
+  // A case only counts as ended once it has come to its ending's page.
+  claim every pub method {
+    if @has_ended() and not (old self).has_ended() { @page is :ending }
+  }
+
 pub fn Play.new(take case: Case) -> Play {
   Play { desk: Desk.new(clock.day_of(case.game.records().suitcase.departs)), case }
 }
@@ -99,6 +104,11 @@ pub fn Play.tick(edit self) {
 
 fn Play.end_replay(edit self) {
   @page = if @case.game.status() is :searching { :report } else { :ending }
+}
+
+// The case is over, and so is the replay that leads to its ending.
+pub fn Play.has_ended(self) -> Bool {
+  @case.game.status() is not :searching and @page is not :passing(_, _)
 }
 
 // The time that the screen shows, which is behind the game's during a replay.

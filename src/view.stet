@@ -1,5 +1,6 @@
 // What the screen shows. Keys go to the App, and the pages in view/ only read it.
 import extra/term_ui as ui
+import extra/tui { Event }
 import ./airline { Airline }
 import ./app { App }
 import ./play { Play }
@@ -10,6 +11,7 @@ import ./view/header
 import ./view/ink
 import ./view/orders
 import ./view/papers
+import ./view/question
 import ./view/sheet
 import ./view/title
 
@@ -21,23 +23,39 @@ pub fn show(edit app: App) {
   // No page looks ahead by flying the planes on a copy of the case.
   claim never uses Airline.run_for except [App.press]
 
-  ui.intercept_keys(event => {
-    // The App only gets the key that was typed, and never gets it twice.
-    claim before App.press(_, pressed) { event == :key(pressed, :plain) }
-    claim App.press.calls.size <= 1
+  // Only the App decides to quit.
+  claim never uses ui.quit except [take_key]
 
-    :key(key, :plain) = event else return false
-    if key == :char('q') { ui.quit() } else { app.press(key) }
+  ui.intercept_keys(event => take_key(edit app, event))
 
-    // A page of text scrolls by itself, so it has to see these too.
-    key is not :up | :down | :page_up | :page_down | :home | :end
-  })
+  // A replay waits while it's covered, so that it can't lead to an ending that isn't seen.
+  is_replaying = app.play?.page is some(:passing(_, _)) and not app.is_asking
+  if is_replaying and ui.every("replay", time_per_replayed_minute) { app.tick() }
 
-  if app.play?.page is some(:passing(_, _)) and ui.every("replay", time_per_replayed_minute) {
-    app.tick()
+  play = app.play else return title.page(app.level, app.number)
+  draw(play)
+  if app.is_asking { question.dialog(play.case) }
+}
+
+// Returns false if the widgets and the event loop should see this event too.
+fn take_key(edit app: App, event: Event) -> Bool {
+  // The App only gets the key that was typed, and never gets it twice.
+  claim before App.press(_, pressed) { event == :key(pressed, :plain) }
+  claim App.press.calls.size <= 1
+  claim if not app.has_quit { ui.quit never called }
+
+  :key(key, mods) = event else return false
+  if mods is not :plain {
+    app.play_on()
+    return false
   }
 
-  if app.play is some(play) { draw(play) } else { title.page(app.level, app.number) }
+  was_covered = app.is_asking
+  app.press(key)
+  if app.has_quit { ui.quit() }
+
+  // A page of text scrolls by itself, so it has to see these too.
+  was_covered or key is not :up | :down | :page_up | :page_down | :home | :end
 }
 
 fn draw(play: Play) {

@@ -379,6 +379,73 @@ test "the hour is replayed on the chart, and then the report comes by itself" {
   expect screens[64].contains("Brill's shed had") and app.play?.case.game.hours_left == 2
 }
 
+const asks = "Your pencil marks will be lost."
+
+test "q asks first, with the level and the whole case number" {
+  var app = App.new(:trainee, 10000000000000002, 0), session = ui.Session.new((80, 24))
+  screen = screen_of(edit app, edit session, "\r\rq")
+  expect screen.contains("Quit Trainee case 10000000000000002?") and screen.contains(asks)
+  expect not session.has_quit()
+}
+
+test "an Enter that answers the question spends no hour, and only y quits" {
+  var (app, session) = chief_desk()
+  frame = frame_of(edit app, edit session, " s3q\r")
+  expect not frame.text().contains(asks) and frame.text().contains("Sat 10:00")
+  expect ui.highlighted_text(frame).contains("3 Search Cawdy")
+  expect screen_of(edit app, edit session, "\x1b").contains("*Wed 07:11 101")
+  expect not screen_of(edit app, edit session, "qq").contains(asks) and not session.has_quit()
+  _ = screen_of(edit app, edit session, "qy")
+  expect session.has_quit()
+}
+
+// From the desk, these lead to each page that comes before the ending. The first scrolls the case
+// file part of the way, and the last leads to the replay of a catch.
+const ways_to_pages = ["s3\r\r\rc\x1b[B", "h", "3\x1b[B ", "s", "s3", "w\r", "w\r\r", "w\r\r\rs5\r"]
+
+// Ctrl-Y, Shift-Tab, Ctrl-↓ and Shift-↑
+const modified_keys = ["\x19", "\x1b[Z", "\x1b[1;5B", "\x1b[1;2A"]
+
+test "on every page, any key but y only puts the question away" {
+  var (app, session) = chief_desk()
+  page = frame_of(edit app, edit session, each(ways_to_pages)).runs()
+  before = copy app.play
+  for key in single_keys[..] + modified_keys + ["q", "Y"] {
+    expect screen_of(edit app, edit session, "q").contains(asks)
+    expect frame_of(edit app, edit session, key).runs() == page
+    expect app.play == before and not session.has_quit()
+  }
+}
+
+test "the case file still scrolls once the question is put away" {
+  var (app, session) = chief_desk()
+  expect not screen_of(edit app, edit session, "s3{go}\rcqn").contains("Cawdy's shed")
+  expect screen_of(edit app, edit session, down.repeat(3)).contains("Cawdy's shed")
+}
+
+test "the last replay waits behind the question, so the ending isn't missed" {
+  var (app, session) = chief_desk()
+  _ = screen_of(edit app, edit session, "w{go}\rs5\rq")
+  for _ in 0..65 {
+    session.advance(40ms)
+    expect screen_of(edit app, edit session, "").contains(asks)
+  }
+
+  expect screen_of(edit app, edit session, "n").contains("Eskay is searching")
+  expect screen_of(edit app, edit session, "q").contains(asks) and not session.has_quit()
+}
+
+test "q quits at once on the title screen, and once the ending has been shown" {
+  var (app, session) = chief_desk()
+  _ = screen_of(edit app, edit session, each("w{go}\rs5{go}", "w{go}\rw{go}\rw{go}"))
+  _ = screen_of(edit app, edit session, each("", "\x1b", "n"))
+  expect not session.has_quit()
+  _ = screen_of(edit app, edit session, "q")
+  expect session.has_quit()
+}
+
+test "q asks again in the next case" { expect screen_after("s5{go}n\rq").contains(asks) }
+
 test "the title screen offers the levels" {
   var app = App.new(:trainee, 42, 0), session = ui.Session.new((80, 24))
   screen = screen_of(edit app, edit session, "")
@@ -453,11 +520,12 @@ test "the chart has the islands from west to east" {
   expect columns.size == 8 and columns.is_sorted()
 }
 
-const all_keys = [
+const single_keys = [
   "\r", "\x1b", " ", "0", "1", "5", "8", "9", "c", "h", "n", "s", "w", "é", "\t",
   "\x1b[A", "\x1b[B", "\x1b[C", "\x1b[D", "\x1b[H", "\x1b[F", "\x1b[5~", "\x1b[6~",
-  "s5\r", "w\r", "w\r\r\r",
 ]
+
+const all_keys = single_keys[..] + ["s5\r", "w\r", "w\r\r\r"]
 
 test "any keys can be drawn at any size" (choices: List<u8>, columns: u8, rows: u8) {
   var app = small_app(), session = ui.Session.new((columns, rows % 64))
