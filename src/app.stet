@@ -25,7 +25,8 @@ pub fn App.new(level: Level, number: Size?, seed: Int) -> App {
 
 fn draw_number(edit rng: Rng) -> Size { rng.between(1, cases.numbers_drawn) }
 
-pub fn App.press(edit self, key: Key) {
+// `has_room` says whether the window is large enough to show the game.
+pub fn App.press(edit self, key: Key, has_room: Bool) {
   // Until its ending, a case is only lost by a y that answers the question.
   spec is_yes = old @is_asking and key is :char('y')
   spec is_mid_case = old @play is some(before) and not before.has_ended()
@@ -36,8 +37,8 @@ pub fn App.press(edit self, key: Key) {
   claim @is_asking == (is_q and is_mid_case)
   claim @has_quit == (old @has_quit or is_yes or (is_q and not is_mid_case))
 
-  // Neither q nor its answer reaches the game.
-  spec reaches_game = not old @is_asking and key is not :char('q')
+  // Neither q nor its answer reaches the game, and nor does any key while the window is too small.
+  spec reaches_game = has_room and not old @is_asking and key is not :char('q')
   claim if not reaches_game {
     @play == old @play and @level == old @level and @number == old @number
   }
@@ -61,7 +62,7 @@ pub fn App.press(edit self, key: Key) {
     if key is :char('y') { @has_quit = true }
   } else if key is :char('q') {
     if @play is some(play) and not play.has_ended() { @is_asking = true } else { @has_quit = true }
-  } else {
+  } else if has_room {
     @press_in_game(key)
   }
 }

@@ -14,6 +14,7 @@ import ./view/papers
 import ./view/question
 import ./view/sheet
 import ./view/title
+import ./view/window
 
 const time_per_replayed_minute = 40ms
 
@@ -26,21 +27,38 @@ pub fn show(edit app: App) {
   // Only the App decides to quit.
   claim never uses ui.quit except [take_key]
 
-  ui.intercept_keys(event => take_key(edit app, event))
+  ui.with_size((columns, rows) => {
+    has_room = window.has_room(columns, rows)
+    ui.intercept_keys(event => take_key(edit app, event, has_room))
 
-  // A replay waits while it's covered, so that it can't lead to an ending that isn't seen.
-  is_replaying = app.play?.page is some(:passing(_, _)) and not app.is_asking
-  if is_replaying and ui.every("replay", time_per_replayed_minute) { app.tick() }
+    // A replay waits while it's covered, so that it can't lead to an ending that isn't seen.
+    is_replaying = app.play?.page is some(:passing(_, _)) and not is_covered(app, has_room)
+    if is_replaying and ui.every("replay", time_per_replayed_minute) { app.tick() }
 
-  play = app.play else return title.page(app.level, app.number)
-  draw(play)
-  if app.is_asking { question.dialog(play.case) }
+    // A page that isn't drawn forgets how far it was scrolled, so it's given no rows instead.
+    ui.column(height: if has_room { :fill } else { :fixed(0) }, () => {
+      if app.play is some(play) { draw(play) } else { title.page(app.level, app.number) }
+    })
+
+    if app.play is some(play) and app.is_asking {
+      if has_room { question.dialog(play.case) } else { question.unframed(play.case) }
+    } else if not has_room {
+      window.notice(columns, rows)
+    } else if app.play is some(play) {
+      draw_dialog(play)
+    }
+  })
 }
 
+fn is_covered(app: App, has_room: Bool) -> Bool { app.is_asking or not has_room }
+
 // Returns false if the widgets and the event loop should see this event too.
-fn take_key(edit app: App, event: Event) -> Bool {
+fn take_key(edit app: App, event: Event, has_room: Bool) -> Bool {
   // The App only gets the key that was typed, and never gets it twice.
-  claim before App.press(_, pressed) { event == :key(pressed, :plain) }
+  claim before App.press(_, pressed, is_shown) {
+    event == :key(pressed, :plain) and is_shown == has_room
+  }
+
   claim App.press.calls.size <= 1
   claim if not app.has_quit { ui.quit never called }
 
@@ -50,8 +68,8 @@ fn take_key(edit app: App, event: Event) -> Bool {
     return false
   }
 
-  was_covered = app.is_asking
-  app.press(key)
+  was_covered = is_covered(app, has_room)
+  app.press(key, has_room)
   if app.has_quit { ui.quit() }
 
   // A page of text scrolls by itself, so it has to see these too.
@@ -71,11 +89,7 @@ fn draw(play: Play) {
       papers.handbook()
       ink.key_line([("Enter", "to the records"), ("c", "case file"), ("q", "quit")])
     }
-    :desk => desk_page(play)
-    :ordering(chosen) => {
-      desk_page(play)
-      orders.dialog(play.case.game, chosen)
-    }
+    :desk | :ordering(_) | :report => desk_page(play)
     :passing(order, _) => {
       searched = if order is :search(island) { island } else { none }
       title = if searched is some(island) {
@@ -87,10 +101,6 @@ fn draw(play: Play) {
       chart.of_traffic(title, play.case.game.records().legs, play.shown_time(), searched)
       ink.key_line([("Enter", "skip")])
     }
-    :report => {
-      desk_page(play)
-      orders.report_dialog(play.case.game)
-    }
     :ending => {
       ending.page(play.case)
       ink.key_line([
@@ -101,6 +111,11 @@ fn draw(play: Play) {
       ])
     }
   }
+}
+
+fn draw_dialog(play: Play) {
+  if play.page is :ordering(chosen) { orders.dialog(play.case.game, chosen) }
+  if play.page is :report { orders.report_dialog(play.case.game) }
 }
 
 fn desk_page(play: Play) {

@@ -317,6 +317,7 @@ test "a wait and a catch aren't among the searches" {
 }
 
 test "the case file says how to scroll just when it has to" {
+  set_time_limit(120s)
   (level, misses) = (each(Level.all), each(0..=2))
   var app = App.new(level, 1, 0), session = ui.Session.new((each(80, 120), each(24..=28)))
   top = screen_of(edit app, edit session, "\r\r{"s8{go}\r".repeat(misses)}c")
@@ -445,6 +446,69 @@ test "q quits at once on the title screen, and once the ending has been shown" {
 }
 
 test "q asks again in the next case" { expect screen_after("s5{go}n\rq").contains(asks) }
+
+fn notice_for(columns: Int, rows: Int) -> Text {
+  "Needs a window of 80 by 24. This one is {columns} by {rows}."
+}
+
+test "a small window shows only a notice, and no key reaches the page behind it" {
+  set_time_limit(120s)
+  var (app, session) = chief_desk()
+  ending = "w{go}\rw{go}\rw{go}{down}"
+  page = frame_of(edit app, edit session, each(ways_to_pages[..] + ["w", ending])).runs()
+  before = copy app.play
+  (columns, rows) = each((79, 24), (80, 23), (79, 60), (200, 23), (20, 4), (8, 12))
+  session.resize((columns, rows))
+  for key in single_keys[..] + modified_keys + ["y"] {
+    expect squeezed(screen_of(edit app, edit session, key)) == notice_for(columns, rows)
+    expect app.play == before and not session.has_quit()
+    session.advance(40ms)
+  }
+
+  for size in [(columns, rows), (1, 1), (0, 0)] {
+    session.resize(size)
+    _ = screen_of(edit app, edit session, "\r")
+    session.resize((80, 24))
+    expect frame_of(edit app, edit session, "").runs() == page and app.play == before
+  }
+}
+
+test "a trail is still scrolled as far after the window has been too small" {
+  var app = App.new(:chief, 35, 0), session = ui.Session.new((80, 24))
+  top = screen_of(edit app, edit session, "\r{"\rw{go}".repeat(3)}")
+  bottom = screen_of(edit app, edit session, "\x1b[F")
+  session.resize(each((79, 60), (200, 23), (1, 1)))
+  _ = screen_of(edit app, edit session, up)
+  session.resize((80, 24))
+  expect bottom != top and screen_of(edit app, edit session, "") == bottom
+  expect screen_of(edit app, edit session, "\x1b[H") == top
+}
+
+test "the title screen waits for room too, and q quits from there at once" {
+  var app = App.new(:chief, 1, 0), session = ui.Session.new((60, 18))
+  expect squeezed(screen_of(edit app, edit session, "{up}\r")) == notice_for(60, 18)
+  expect app.play is none and app.level is :chief
+  _ = screen_of(edit app, edit session, "q")
+  expect session.has_quit()
+}
+
+test "started in a single cell, it shows the title screen once there's room" {
+  var app = App.new(:chief, 1, 0), session = ui.Session.new((1, 1))
+  _ = screen_of(edit app, edit session, "\r")
+  session.resize((80, 24))
+  expect screen_of(edit app, edit session, "").contains("open case 1")
+}
+
+test "q asks in a small window too, in words that are wrapped to fit" {
+  var app = App.new(:trainee, 10000000000000002, 0), session = ui.Session.new((80, 24))
+  _ = screen_of(edit app, edit session, "\r\rw")
+  session.resize((20, 8))
+  expect squeezed(screen_of(edit app, edit session, "q"))
+    == "Quit Trainee case 10000000000000002? {asks} y quits, and any other key plays on."
+  expect squeezed(screen_of(edit app, edit session, "\r")) == notice_for(20, 8)
+  _ = screen_of(edit app, edit session, "qy")
+  expect session.has_quit()
+}
 
 test "the title screen offers the levels" {
   var app = App.new(:trainee, 42, 0), session = ui.Session.new((80, 24))

@@ -10,6 +10,11 @@ pub fn dialog(case: Case) {
   })
 }
 
+// For a window that may have no room for a dialog.
+pub fn unframed(case: Case) {
+  ui.text("{words(case)}\ny quits, and any other key plays on.")
+}
+
 fn words(case: Case) -> Text {
   "Quit {case.level.title} case {case.number}?\nYour pencil marks will be lost."
 }
