@@ -2,6 +2,7 @@
 import sockets { FakeSignals }
 import system { FakeEnv, FakeLog, FakeStdin, FakeStdout }
 import unix { FakeTerminal }
+import extra/tui
 
 with Env = FakeEnv.new(),
   Log = FakeLog.new(),
@@ -31,6 +32,34 @@ test "the terminal is put back after SIGTERM" {
   Signals.after(1s, :term)
   _ = main()
   expect Terminal.mode is :normal and Signals.exit_signal == :term
+}
+
+// Returns what was on the screen just before the terminal was put back.
+fn last_screen() -> Text {
+  var screen = tui.Pane.new(80, 24, 0)
+  _ = screen.push(Stdout.out.cut_bytes("\x1b[?1049l").0)
+  screen.frame(0).text()
+}
+
+test "a small window opens no case, and q or Ctrl-C leaves it at once" {
+  run_as_written()
+  Terminal.columns = 60
+  Terminal.rows = 18
+  (key, exit_code) = each(("q", 0), ("\x03", 130))
+  Stdin.after(1s, "\r")
+  Stdin.after(2s, key)
+  expect main() == exit_code and Terminal.mode is :normal
+  expect last_screen().trim() == "Needs a window of 80 by 24. This one is 60 by 18."
+}
+
+test "a window of one cell can grow to show the title screen" {
+  run_as_written()
+  Terminal.columns = 1
+  Terminal.rows = 1
+  Terminal.after(1s, 80, 24)
+  Signals.after(1s, :winch)
+  Stdin.after(2s, "q")
+  expect main() == 0 and last_screen().contains("It won't keep still.") and Log.lines.is_empty()
 }
 
 test "it says so if there's no terminal" {

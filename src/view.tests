@@ -1,4 +1,5 @@
 // A Session runs the view with no terminal, on the small case in helpers.tests.
+import random
 import extra/tui { Frame, Style }
 import ./cases
 import ./clock
@@ -597,5 +598,44 @@ test "any keys can be drawn at any size" (choices: List<u8>, columns: u8, rows: 
     session.advance(40ms)
     _ = screen_of(edit app, edit session, all_keys[choice % all_keys.size])
     if app.play is some(play) { expect play.shown_time() <= play.case.game.sails }
+  }
+}
+
+// The last four sizes are too small.
+const window_sizes = [(80, 24), (80, 24), (100, 30), (81, 25), (79, 24), (80, 23), (40, 9), (12, 9)]
+
+const risky_keys = [
+  "\r", "\r", "\r", "\r", "\x1b", "s", "s", "w", "w", "5", "q", "y", "n", "c", "\x1b[A", "\x1b[B",
+]
+
+// This judges each key by the screen that the player was looking at.
+test "no slip spends an hour or ends a case behind the player's back" (seed: Int) {
+  var app = small_app(), session = ui.Session.new((80, 24)), rng = random.new(seed)
+  var has_seen_ending = false
+  for _ in 0..150 {
+    if rng.below(4) == 0 { session.resize(window_sizes[rng.below(window_sizes.size)]) }
+    frame = frame_of(edit app, edit session, "")
+    (seen, lit) = (frame.text(), ui.highlighted_text(frame))
+    has_seen_ending = has_seen_ending or seen.contains("Where it went")
+    before = copy app.play?.case.game.reports else panic("the case is still open")
+
+    key = risky_keys[rng.below(risky_keys.size)]
+    after = screen_of(edit app, edit session, key)
+    if session.has_quit() or app.play is none {
+      expect has_seen_ending or (key == "y" and squeezed(seen).contains(asks))
+      return
+    }
+
+    reports = app.play?.case.game.reports else panic("the case is still open")
+    if reports != before {
+      expect key == "\r" and reports.size == before.size + 1
+      expect lit.contains(match reports[before.size].order {
+        :search(island) => "Search {island.title}"
+        :wait => "w Wait"
+      })
+    }
+
+    has_seen_ending = has_seen_ending or after.contains("Where it went")
+    session.advance(40ms)
   }
 }

@@ -10,6 +10,8 @@ const steps = [
   ("", "open case 2027"),
   ("\r", "Mrs Okafor's battered suitcase"),
   ("\r4\x1b[F\r", "Dunna → Fenn  18:33  +2 +43"),
+  ("q", "Quit Agent case 2027?"),
+  ("\r0s\r", "Choose one of these orders."),
   ("w\r", "The ship sails in 3 hours"),
   ("\rs5\r", "Found at the first search!"),
 ]
