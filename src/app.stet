@@ -15,7 +15,11 @@ pub type App {
   rng: Rng,
 }
   claim every pub method except [press, open] { @play?.case == (old @play)?.case }
-  claim every pub method except [press] { @has_quit == old @has_quit }
+
+  // Only a key can quit, or bring up the question.
+  claim every pub method except [press] {
+    @has_quit == old @has_quit and (old @is_asking or not @is_asking)
+  }
 
 pub fn App.new(level: Level, number: Size?, seed: Int) -> App {
   var rng = random.new(seed)

@@ -24,7 +24,8 @@ pub fn show(edit app: App) {
   // No page looks ahead by flying the planes on a copy of the case.
   claim never uses Airline.run_for except [App.press]
 
-  // Only the App decides to quit.
+  // Nothing presses a key or quits, except as `take_key` claims.
+  claim never uses App.press except [take_key]
   claim never uses ui.quit except [take_key]
 
   ui.with_size((columns, rows) => {
