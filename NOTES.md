@@ -30,8 +30,9 @@
 - A leg that a missing bag was booked on gives its "Room if all fly", and not its "Room for strays", since that bag may have come off and left more.
 - An island's filter shows both its departures and, dimmed, its arrivals.
 - The clock, the sailing and every hour's square always show whole, with a space before the clock. A case number that has no room is shortened with `…`.
-- The case file ends with "Your searches": a line for each search that missed, oldest first, with the time that it ended and the words of its report. Waits aren't listed. When the case file has to scroll, its key line says how.
+- The case file ends with "Your searches": a line for each search that missed, oldest first, with the time that it ended and the words of its report. Waits aren't listed, and a miss in the last hour is. When the case file has to scroll, its key line says how.
 - From the opening of a case until its ending has been shown, q asks first. The question gives the level and the whole case number, and says that the pencil marks will be lost. `y` quits with exit code 0, and any other key only puts the question away. Ctrl-C and signals never ask.
 - With an island picked, s offers to search it. With none, the orders open with nothing chosen and say to choose one. Enter then does nothing, ↓ chooses Avoa and ↑ the wait. The desk's key line shows `w wait` while the case is open.
 - Under 80 columns or 24 rows, there's only a notice of the size that's needed and the size that there is, wrapped to fit. No key reaches the game, though q and Ctrl-C work. Once there's room, the player is back where they were.
+- A replay waits while the question or that notice is up. In a small window, the question takes the notice's place.
 - Nothing is saved. A level and a case number always give the same case.

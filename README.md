@@ -5,7 +5,7 @@ A terminal game. A passenger's suitcase has gone astray on an island airline, an
     tmp/main                              # a random case
     tmp/main --level agent --case 2027    # the same case every time
 
-It needs a terminal of at least 80 by 24.
+It needs a terminal of at least 80 by 24, and asks for more room in a smaller one.
 
 ## How to play
 1. Find the suitcase's flight and open its sheets. A difference of `-1 -21` means that a booked 21 kg bag wasn't aboard, so that's where it came off.
@@ -22,9 +22,9 @@ A catch at the first search earns three stars. The handbook (`h`) has the handli
 | Enter | open the load sheet |
 | Space | put a pencil mark on a leg |
 | n | go to the next plane to leave |
-| s, w | search a shed, or wait, for an hour. Enter confirms |
-| c, h | read the case file, or the handbook |
-| q | quit |
+| s, w | search a shed, or wait, for an hour. Choose an order, and Enter confirms it |
+| c, h | read the case file, which keeps your searches' reports, or the handbook |
+| q | quit. In the middle of a case it asks first, and y confirms |
 
 ## What's proved
 **The bags.** These hold for the whole week, from check-in to the present.
@@ -37,8 +37,14 @@ A catch at the first search earns three stars. The handbook (`h`) has the handli
 
 **Your hours.**
 - Within a case, no key changes the clock or the bags except the Enter that confirms a search or a wait. That carries out the chosen order, once. It takes exactly one hour, and the clock never passes the sailing.
+- While no order is chosen, Enter spends nothing and the orders stay open. The only keys that choose one are s with an island picked, w, a digit from 1 to 8, ↑ and ↓.
 - The bags and the sheets go the same way whatever you order.
 - A search finds the suitcase just when it's in that shed as the hour ends, and reports the weights of the other bags there.
+
+**Your case.**
+- Until a case has come to its ending, the only key that puts it away or quits is a y that answers q's question. Ctrl-C is outside the proofs, and never asks.
+- Neither q nor its answer changes the game, and nor does any key while the window counts as too small. Measuring the window is only tested, and so is that the question and the ending really were on the screen.
+- The searches that count as misses are all of your searches but a catch, in order. The case file never reads the trail. What it prints is only tested.
 
 The proofs start where a key reaches the game, and stop at the game's state, so they don't cover what's drawn or how a rule is worded. Nor do they rule out a crash or a hang.
 
@@ -51,5 +57,7 @@ The proofs start where a key reaches the game, and stop at the game's state, so 
 - That dealing always comes up with a case. slow/every_case.stet deals all 29,997 that can be picked at random, and has both players win each, which takes about three minutes.
 - That the words match the rules. Each habit is tried against its wording, and each entry of the handbook is quoted beside examples of the game doing what it says. Its words on haste and sheds are tried on every kind of bag, and a sheet's difference and room for strays are compared with what was aboard over whole weeks.
 - That the screen shows every fact that the detective uses, and highlights the order that's chosen.
+- That the clock, the sailing and the hours always show whole, for every level, ship and length of case number.
+- That an hour is only spent on an order that's on the screen, with random keys and resizes. That a page comes back as it was, scrolled as far, after the question or a small window.
 - That the routes and the booked figures make sense, and that only the bags in the case file go astray, all before today.
 - The filters, the stars, the telling of the trail and the rest of the screen.
