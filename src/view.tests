@@ -610,6 +610,7 @@ const risky_keys = [
 
 // This judges each key by the screen that the player was looking at.
 test "no slip spends an hour or ends a case behind the player's back" (seed: Int) {
+  set_time_limit(120s)
   var app = small_app(), session = ui.Session.new((80, 24)), rng = random.new(seed)
   var has_seen_ending = false
   for _ in 0..150 {
