@@ -1,7 +1,7 @@
 # Notes
 
 ## Open questions
-- **Does a catch at the first search start "Your searches"?** No. A catch has no line there, so the section would be an empty heading. It starts with the first miss.
+- **Is a leg `too early` if it leaves in the ten minutes that the bag's plane stands at a middle stop?** No. The bag counts as there from its landing, as "Trail ends" and `f` have it, though it only reaches the shed when that plane leaves. So such a leg, which no bag could take, is only queried for `habit` or `sheet`.
 
 ## Rules that must always hold
 1. The suitcase only moves on a listed flight, and only as the habits that I'm shown allow.
@@ -13,6 +13,9 @@
 7. An hour is only spent by Enter on an order that I chose and can see.
 8. Until I've seen its ending, no letter key ends my case unless I've been asked and said yes.
 9. The case file tells me just what my searches reported, and nothing more about where a bag is.
+10. The notebook, the sum and `f` use only my marks and what I've been shown, never a closed sheet or where a bag really is.
+11. If each bag's marks are its true legs from the start, with none skipped, nothing is queried.
+12. Nothing that I do with the pencils, the notebook or `f` costs time or moves a bag.
 
 ## Other rules
 - A search looks at the end of its hour. A bag that lands during the hour is found, and one that flies out during the hour is missed.
@@ -30,9 +33,20 @@
 - A leg that a missing bag was booked on gives its "Room if all fly", and not its "Room for strays", since that bag may have come off and left more.
 - An island's filter shows both its departures and, dimmed, its arrivals.
 - The clock, the sailing and every hour's square always show whole, with a space before the clock. A case number that has no room is shortened with `…`.
-- The case file ends with "Your searches": a line for each search that missed, oldest first, with the time that it ended and the words of its report. Waits aren't listed, and a miss in the last hour is. When the case file has to scroll, its key line says how.
+- The case file ends with "Your searches": a line for each search that missed, oldest first, with the time that it ended and the words of its report. It starts with the first miss. Waits aren't listed, and a miss in the last hour is. When the case file or the handbook has to scroll, its key line says how.
 - From the opening of a case until its ending has been shown, q asks first. The question gives the level and the whole case number, and says that the pencil marks will be lost. `y` quits with exit code 0, and any other key only puts the question away. Ctrl-C and signals never ask.
 - With an island picked, s offers to search it. With none, the orders open with nothing chosen and say to choose one. Enter then does nothing, ↓ chooses Avoa and ↑ the wait. The desk's key line shows `w wait` while the case is open.
 - Under 80 columns or 24 rows, there's only a notice of the size that's needed and the size that there is, wrapped to fit. No key reaches the game, though q and Ctrl-C work. Once there's room, the player is back where they were.
 - A replay waits while the question or that notice is up. In a small window, the question takes the notice's place.
+- The case file letters the suitcase A, and the other bags B onward, lightest first. A case starts with A's pencil and no marks. A mark is for one bag, on a leg that's due or flown. The list shows its letter, or `+` for several.
+- An opened sheet's "Unexplained" is what was really aboard, less the booked bags that aren't in the case file, less the bags that are marked on it. It shows their letters, and so does a leg that's due, which has no Unexplained.
+- The notebook lists the pencil's legs by departure. It chooses the first when it opens and at `b`, and the next after one is rubbed out. "Trail ends" is where and when the last of them lands, or with none, the booked first departure.
+- A leg in the notebook is compared with the one above it, queried or not, and the first with the booked island and departure. It gets the first of these that applies. Skipping a plane that would have taken the bag isn't queried.
+  - `gap`: it leaves from another island.
+  - `too early`: it leaves before that landing, or that booked departure.
+  - `habit`: it takes the bag out of a shed against the crew's habit. The booked first leg and a flight's next leg involve no shed. Two hours count from the landing if that flight ended there, and otherwise from when it left without the bag.
+  - `sheet`: its sheet is open, and the two Unexplained figures are neither both zero nor both above zero.
+- `f` goes to the first departure from the trail's end, at or after its time, whatever the crew's habit. If there's none, nothing moves, and the key line says so until the next key, which works as usual.
+- Going to a leg, by `f` or by Enter in the notebook, shows the desk on it, with its island of departure picked, and its date unless that's on All. It opens no sheet.
+- If A has any marks as the case ends, the ending says how many of the suitcase's legs were pencilled, and how many that it didn't fly. Only legs that have left count. Later marks neither change that tally nor start one.
 - Nothing is saved. A level and a case number always give the same case.
