@@ -2,15 +2,19 @@
 // ever given the records to read, so nothing done here can cost time.
 import ./clock { Day, Minute }
 import ./islands { Island }
-import ./records { Records }
+import ./records { Booking, Records }
 import ./timetable { Leg }
 
-// Legs are known by their positions in the records. A filter that's none lets everything through.
+data Mark { bag: Size, leg: Size }
+
+// Legs are known by their positions in the records, and bags by theirs in the case file. A filter
+// that's none lets everything through.
 pub type Desk {
   pub readonly day: Day?,
   pub readonly island: Island? = none,
   pub readonly opened: Set<Size> = Set(),
-  pub readonly marked: Set<Size> = Set(),
+  pub readonly pencil: Size = records.the_suitcase,  // the bag that's being marked
+  marks: Set<Mark> = Set(),
   cursor: Size = 0,  // The filters may hide this leg, and then the next that they show stands in.
 }
 
@@ -77,6 +81,27 @@ pub fn Desk.open_sheet(edit self, known: Records) {
 }
 
 pub fn Desk.toggle_mark(edit self, known: Records) {
-  at = @selected_leg(known) else return
-  if @marked.has(at) { _ = @marked.swap_remove(at) } else { _ = @marked.add(at) }
+  leg = @selected_leg(known) else return
+  mark = Mark { bag: @pencil, leg }
+  if @marks.has(mark) { _ = @marks.swap_remove(mark) } else { _ = @marks.add(mark) }
 }
+
+pub fn Desk.take_next_pencil(edit self, known: Records) {
+  @pencil = (@pencil + 1) % known.missing().size
+}
+
+pub fn Desk.pencil_bag(self, known: Records) -> Booking { known.missing()[@pencil] }
+
+pub fn Desk.has_mark(self, bag: Size, leg: Size) -> Bool { @marks.has(Mark { bag, leg }) }
+
+// Returns the bags that are marked on a leg, in the case file's order.
+pub fn Desk.marked_bags(self, known: Records, leg: Size) -> List<Size> {
+  positions(known.missing().size).filter(bag => @has_mark(bag, leg))
+}
+
+// Returns the legs that are marked for a bag, in order of departure.
+pub fn Desk.marked_legs(self, known: Records, bag: Size) -> List<Size> {
+  positions(known.legs.size).filter(leg => @has_mark(bag, leg))
+}
+
+fn positions(count: Size) -> List<Size> { List.filled_by(count, at => at) }

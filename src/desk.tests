@@ -48,7 +48,7 @@ test "a filter that shows nothing has nothing to move to, open or mark" {
   desk.move_by(known, 1)
   desk.open_sheet(known)
   desk.toggle_mark(known)
-  expect desk.selected_leg(known) is none and desk.opened.is_empty() and desk.marked.is_empty()
+  expect desk.selected_leg(known) is none and desk.opened.is_empty() and desk.marks.is_empty()
 }
 
 test "the next plane to leave can be marked, but has no sheet to open" {
@@ -57,9 +57,25 @@ test "the next plane to leave can be marked, but has no sheet to open" {
   desk.go_to(known, clock.today.at(12))
   desk.open_sheet(known)
   desk.toggle_mark(known)
-  expect desk.opened.is_empty() and desk.marked.keys() == [7]
+  expect desk.opened.is_empty() and desk.marks.keys() == [Mark { bag: 0, leg: 7 }]
   desk.toggle_mark(known)
   desk.move_by(known, -1)
   desk.open_sheet(known)
-  expect desk.opened.keys() == [6] and desk.marked.is_empty()
+  expect desk.opened.keys() == [6] and desk.marks.is_empty()
+}
+
+test "a mark is for the pencil's bag alone" {
+  known = small_airline_at(12).records
+  var desk = Desk.new(:saturday)
+  desk.take_next_pencil(known)
+  for steps in [5, -3] {
+    desk.move_by(known, steps)
+    desk.toggle_mark(known)
+  }
+
+  desk.take_next_pencil(known)
+  desk.toggle_mark(known)
+  expect desk.marked_bags(known, 2) == [0, 1] and desk.marked_bags(known, 5) == [1]
+  desk.toggle_mark(known)
+  expect desk.marked_legs(known, 0).is_empty() and desk.marked_legs(known, 1) == [2, 5]
 }

@@ -152,6 +152,7 @@ fn Play.press_at_desk(edit self, key: Key) {
     :right => @desk.turn_day(known, 1)
     :enter => @desk.open_sheet(known)
     :char(' ') => @desk.toggle_mark(known)
+    :char('b') => @desk.take_next_pencil(known)
     :char('n') => @desk.go_to(known, @case.game.now())
     :char('s') => @offer(@desk.island.map(island => Order.search(island)))
     :char('w') => @offer(:wait)

@@ -63,7 +63,7 @@ test "the list notes what each opened sheet showed, and what was marked" {
   expect not screen_after("").contains("-20")
   screen = screen_after("\r{down}\r ")
   expect screen.contains("07:21      ok")
-    and screen.contains("*Sat 07:31 300 2/2 Brill → Cawdy 07:51  -1 -20")
+    and screen.contains("A Sat 07:31 300 2/2 Brill → Cawdy 07:51  -1 -20")
   expect screen.contains("13:31     due")
 }
 
@@ -395,7 +395,7 @@ test "an Enter that answers the question spends no hour, and only y quits" {
   frame = frame_of(edit app, edit session, " s3q\r")
   expect not frame.text().contains(asks) and frame.text().contains("Sat 10:00")
   expect ui.highlighted_text(frame).contains("3 Search Cawdy")
-  expect screen_of(edit app, edit session, "\x1b").contains("*Wed 07:11 101")
+  expect screen_of(edit app, edit session, "\x1b").contains("A Wed 07:11 101")
   expect not screen_of(edit app, edit session, "qq").contains(asks) and not session.has_quit()
   _ = screen_of(edit app, edit session, "qy")
   expect session.has_quit()

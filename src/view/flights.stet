@@ -8,7 +8,7 @@ import /src/islands { Island }
 import /src/records { Records }
 import ./ink { run }
 
-const list_width = 48
+const list_width = 49
 
 pub fn filters(place: Desk, known: Records) {
   var dates: List<Run> = [run(" Date   ", ink.faint), run("←→ ", ink.key)]
@@ -16,7 +16,12 @@ pub fn filters(place: Desk, known: Records) {
     dates += ink.highlighted([run(" {day?.date else "All"} ")], day == place.day)
   }
 
-  ink.line(dates)
+  // The key line is full, so the keys for taking notes are up here.
+  ui.row(() => {
+    ink.line(dates)
+    ui.spacer()
+    ink.key_line([("b", "pencil")])
+  })
 
   var choices: List<Run> = [run(" Island ", ink.faint)]
   choices += ink.highlighted([run("0", ink.key), run(" All")], place.island is none)
@@ -44,9 +49,10 @@ fn crew_note(island: Island, crew: Crew) -> List<Run> {
 pub fn list(place: Desk, known: Records) {
   rows = place.rows(known)
   selected = place.selected_row(rows)
-  title = if selected is some(row) { "Flights, {row + 1} of {rows.size}" } else { "Flights" }
+  count = if selected is some(row) { ", {row + 1} of {rows.size}" } else { "" }
+  title = "Flights{count} ── {pencil_text(place, known)}"
   ui.panel(title, width: :fixed(list_width), height: :fill, () => {
-    ui.label(" Leaves    No. Leg From    To    Lands   Sheet", style: ink.faint)
+    ui.label("  Leaves    No. Leg From    To    Lands   Sheet", style: ink.faint)
     cursor = selected else return ui.label(" No flights.")
     ui.with_size((_, height) => {
       // The cursor stays near the top, since it's the later flights that matter.
@@ -56,6 +62,10 @@ pub fn list(place: Desk, known: Records) {
       }
     })
   })
+}
+
+fn pencil_text(place: Desk, known: Records) -> Text {
+  "Pencil {ink.letter(place.pencil)}, {place.pencil_bag(known).kg} kg"
 }
 
 fn leg_row(place: Desk, known: Records, at: Size) -> List<Run> {
@@ -70,9 +80,15 @@ fn leg_row(place: Desk, known: Records, at: Size) -> List<Run> {
     ink.plain
   }
 
+  mark = match place.marked_bags(known, at) {
+    [] => " "
+    [bag] => ink.letter(bag)
+    else => "+"
+  }
+
   [
-    run(if place.marked.has(at) { "*" } else { " " }, ink.suitcase),
-    run("{clock.day_and_time_text(leg.departs)} ", style),
+    run(mark, ink.suitcase),
+    run(" {clock.day_and_time_text(leg.departs)} ", style),
     run("{leg.flight}", if known.suitcase.covers(leg) { ink.suitcase } else { style }),
     run(" {flight.count(other => other.departs <= leg.departs)}/{flight.size}", style),
     run(

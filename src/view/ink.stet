@@ -24,6 +24,11 @@ pub fn key_line(keys: [(Str, Str)]) {
   line(keys.flat_map(((name, action)) => [run(" {name}", key), run(" {action} ", faint)]))
 }
 
+// The letter of the bag at this position in the case file.
+pub fn letter(bag: Size) -> Text { "{Char(u8(Int('A') + bag))}" }
+
+expect letter(0) == "A" and letter(4) == "E"
+
 pub fn signed(number: Int) -> Text {
   if number > 0 { "+{number}" } else { "{number}" }
 }

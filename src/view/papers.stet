@@ -18,6 +18,7 @@ pub fn case_file(case: Case) -> Bool {
   (story, known) = (case.story, case.game.records())
   sheet_of_paper("Case file", () => {
     ui.styled_text([
+      run("{ink.letter(records.the_suitcase)}: ", ink.suitcase),
       run("{story.owner}'s {story.look} suitcase, "),
       run("{known.suitcase.kg} kg", ink.suitcase),
       run(", was checked in for "),
@@ -30,9 +31,14 @@ pub fn case_file(case: Case) -> Bool {
     ui.column(() => {
       // Without this promise, a hasty crew might make room for the suitcase on a plane that's full.
       ui.label("The only other bags astray (no more will go astray today)", style: ink.strong)
-      for other in known.also_missing.sorted_by(booking => booking.kg) {
+      for bag, other in known.missing() {
+        if bag == records.the_suitcase { continue }
         twin = if other.kg == known.suitcase.kg { "  The same weight!" } else { "" }
-        ink.line([run("{other.kg} kg, from {trip_text(other)}"), run(twin, ink.bad)])
+        ink.line([
+          run("{ink.letter(bag)}: ", ink.suitcase),
+          run("{other.kg} kg, from {trip_text(other)}"),
+          run(twin, ink.bad),
+        ])
       }
     })
 

@@ -1,0 +1,78 @@
+// The pencils and the notebook, as a player sees them in Chief case 1 at 80 by 24.
+import extra/term_ui as ui
+import extra/tui { Frame }
+import ./app { App }
+import ./clock
+import ./view
+
+const down = "\x1b[B"
+const right = "\x1b[C"
+const home = "\x1b[H"
+
+type Player { app: App, session: ui.Session }
+
+// Starts at the desk.
+fn Player.new() -> Player {
+  var player = Player { app: App.new(:chief, 1, 0), session: ui.Session.new((80, 24)) }
+  player.press("\r\r")
+  player
+}
+
+fn Player.frame(edit self) -> Frame {
+  edit shown = @app
+  @session.render((edit provider) => with ui.View = edit provider { view.show(edit shown) })
+}
+
+fn Player.press(edit self, keys: Str) {
+  @session.send_keys(keys, uses_alt: false)
+  expect not @frame().text().contains("…")  // Nothing is ever cut short.
+}
+
+// The screen's columns count as one space apart, and its lines as running on.
+fn Player.sees(edit self, words: Str) -> Bool {
+  @frame().text().replace("│", " ").words().list().join(" ").contains(words)
+}
+
+// Moves the desk to a leg, such as "129 1/3", with its date and every island showing.
+fn Player.visit(edit self, name: Str) {
+  known = copy @app.play?.case.game.records() else panic("the case is open")
+  (flight, some(hop)) = name.cut(' ') else panic("a leg's name has two words")
+  leg = known.legs.filter(other => "{other.flight}" == flight)[hop[0] - '1']
+  day = clock.day_of(leg.departs)
+  while @app.play?.desk.day != day { @press(right) }
+  @press(
+    "0{home}{down.repeat(known.legs.count(other => day.at(0) <= other.departs < leg.departs))}"
+  )
+  expect ui.highlighted_text(@frame()).contains(name)
+}
+
+fn Player.mark(edit self, names: [Str]) {
+  for name in names {
+    @visit(name)
+    @press(" ")
+  }
+}
+
+test "the case file letters the bags, and b goes round their pencils in that order" {
+  var player = Player.new()
+  player.press("c")
+  expect player.sees("A: Aunt Philippa's yellow suitcase, 27 kg") and not player.sees("scroll")
+  expect player.sees("today) B: 15 kg, from flight 357, Fri 17:08, Dunna to Cawdy C: 17 kg,")
+  expect player.sees("Gullo D: 19 kg, from flight 155, Wed 13:03, Avoa to Cawdy E: 27 kg,")
+
+  player.press("\r")
+  for bag in ["A, 27", "B, 15", "C, 17", "D, 19", "E, 27", "A, 27"] {
+    expect player.sees("Pencil {bag} kg") and player.sees("b pencil")
+    player.press("b")
+  }
+}
+
+test "the list shows a mark's letter, or + for several, on a leg that's flown or due" {
+  var player = Player.new()
+  (name, time) = each(("251 2/3", "Thu 07:53"), ("457 3/3", "Sat 18:53"))
+  player.mark([name])
+  for (keys, mark) in [("", "A"), ("bbb ", "+"), ("bb ", "D"), ("bbb ", " ")] {
+    player.press(keys)
+    expect player.frame().text().contains("│{mark} {time} {name}")
+  }
+}
