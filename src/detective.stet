@@ -58,7 +58,7 @@ fn fate_of(known: Records, bag: Bag, leg: Leg, sheet: Load?) -> Fate? {
   var may_stay =
     may_be_left(known, bag, leg) or bag.risks_early_unloading(leg, known.crews.at(leg.from))
   if sheet is some(aboard) {
-    extra = aboard.minus(ordinary_load(known, leg))
+    extra = aboard.minus(known.ordinary_load(leg))
     others = known.also_missing.filter(other => other.kg != bag.kg)
     may_fly = may_fly and adds_up(others, extra.pieces - 1, extra.kg - bag.kg)
     may_stay = may_stay and adds_up(others, extra.pieces, extra.kg)
@@ -68,7 +68,7 @@ fn fate_of(known: Records, bag: Bag, leg: Leg, sheet: Load?) -> Fate? {
 }
 
 fn may_fit(known: Records, bag: Bag, leg: Leg) -> Bool {
-  ordinary_load(known, leg).kg + bag.kg <= leg.limit_kg
+  known.ordinary_load(leg).kg + bag.kg <= leg.limit_kg
 }
 
 // Any of the other strays may be aboard, but only those that aren't heavier can crowd this one out.
@@ -76,15 +76,6 @@ fn may_be_left(known: Records, bag: Bag, leg: Leg) -> Bool {
   if not bag.is_stray { return leg.booked.kg > leg.limit_kg }
   rivals_kg = known.also_missing.sum(other => if other.kg <= bag.kg { other.kg } else { 0 })
   leg.booked.kg + rivals_kg + bag.kg > leg.limit_kg
-}
-
-// The booked bags that nobody has reported missing, which must all have flown.
-fn ordinary_load(known: Records, leg: Leg) -> Load {
-  missing = known.missing_on(leg)
-  Load {
-    pieces: leg.booked.pieces - missing.size,
-    kg: leg.booked.kg - missing.sum(booking => booking.kg),
-  }
 }
 
 // Says whether some of these bags make up exactly this count and weight.

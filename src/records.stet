@@ -52,3 +52,12 @@ pub fn Records.missing(self) -> List<Booking> {
 pub fn Records.missing_on(self, leg: Leg) -> List<Booking> {
   ([@suitcase] + @also_missing).filter(booking => booking.covers(leg))
 }
+
+// The booked bags that nobody has reported missing, which must all have flown.
+pub fn Records.ordinary_load(self, leg: Leg) -> Load {
+  missing = @missing_on(leg)
+  Load {
+    pieces: leg.booked.pieces - missing.size,
+    kg: leg.booked.kg - missing.sum(booking => booking.kg),
+  }
+}

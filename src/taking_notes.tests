@@ -3,6 +3,7 @@ import extra/term_ui as ui
 import extra/tui { Frame }
 import ./app { App }
 import ./clock
+import ./islands { Island }
 import ./view
 
 const down = "\x1b[B"
@@ -53,6 +54,11 @@ fn Player.mark(edit self, names: [Str]) {
   }
 }
 
+fn Player.open(edit self, name: Str) {
+  @visit(name)
+  @press("\r")
+}
+
 test "the case file letters the bags, and b goes round their pencils in that order" {
   var player = Player.new()
   player.press("c")
@@ -75,4 +81,36 @@ test "the list shows a mark's letter, or + for several, on a leg that's flown or
     player.press(keys)
     expect player.frame().text().contains("│{mark} {time} {name}")
   }
+}
+
+test "each mark comes off Unexplained, and leaves the Sheet column alone" {
+  var player = Player.new()
+  player.open("251 2/3")
+  expect player.sees("Unexplained +2 +46") and not player.sees("Marks")
+  player.press(" ")
+  expect player.sees("Unexplained +1 +19") and player.sees("Marks A Pieces")
+  player.press("bbb ")
+  expect player.sees("Unexplained 0 0") and player.sees("Marks A D Pieces")
+  expect player.sees("+ Thu 07:53 251 2/3 Eskay → Brill 08:33 +2 +46")
+}
+
+test "a sheet has room for every letter, and the chart for every island" {
+  var player = Player.new()
+  player.open("251 2/3")
+  player.press(" b".repeat(5))
+  expect player.sees("Marks A B C D E Pieces kg") and player.sees("Unexplained -3 -59")
+  chart = player.frame().text().lines()[17..22].filter_map(line => line.cut_text("││").1).join("")
+  for island in Island.all { expect chart.contains("{island.number()} {island.title}") }
+
+  player.open("106 1/3")
+  expect player.sees("Brill → Dunna → Cawdy → Eskay")  // No route is longer.
+}
+
+test "a sheet that's closed or still due has no Unexplained" {
+  var player = Player.new()
+  player.mark(["251 2/3"])
+  expect not player.sees("Unexplained")
+  player.open("457 3/3")
+  player.press(" ")
+  expect player.sees("Marks A") and not player.sees("Unexplained")
 }

@@ -2,11 +2,13 @@
 import extra/term_ui as ui
 import extra/tui { Run, Style }
 import /src/desk { Desk }
+import /src/notebook
 import /src/records { Records }
 import /src/timetable { Leg, Load }
 import ./ink { run }
 
 const height = 11
+const title_width = 16
 
 pub fn panel(place: Desk, known: Records) {
   ui.panel("Load sheet", height: :fixed(height), () => {
@@ -17,12 +19,11 @@ pub fn panel(place: Desk, known: Records) {
       run(", heading {if leg.heads_east() { "east" } else { "west" }}"),
     ])
     ink.line(route(known, leg))
-    aboard = known.sheets.get(at)
-    if aboard is not none and not place.opened.has(at) {
+    if at < known.sheets.size and not place.opened.has(at) {
       ui.label("")
       ink.line([run("Enter", ink.key), run(" opens the sheet.")])
     } else {
-      figures(known, leg, aboard)
+      figures(place, known, at)
     }
   })
 }
@@ -42,27 +43,35 @@ fn lit(is_on: Bool) -> Style {
   if is_on { ink.strong } else { ink.faint }
 }
 
-fn figures(known: Records, leg: Leg, sheet: Load?) {
-  figure_row("", "Pieces", "kg", ink.faint)
+fn figures(place: Desk, known: Records, at: Size) {
+  leg = known.legs[at]
+  letters = place.marked_bags(known, at).map(ink.letter)
+  marks = if letters.is_empty() { "" } else { "Marks {letters.join(" ")}" }
+  ink.line([run(marks.pad_end(title_width), ink.suitcase), run("Pieces    kg", ink.faint)])
   figure_row("Limit", "", "{leg.limit_kg}", ink.plain)
   figure_row("Booked", "{leg.booked.pieces}", "{leg.booked.kg}", ink.plain)
+
+  // This row is underlined, because a rule of its own would take a row that the chart needs.
   room = leg.limit_kg - leg.booked.kg
   if room < 0 {
-    figure_row("Overweight by", "", "{-room}", ink.bad)
+    figure_row("Overweight by", "", "{-room}", Style { ..ink.bad, underline: true })
   } else {
     // A missing bag may have come off by now, and left more room than the bookings do.
     title = if known.missing_on(leg).is_empty() { "Room for strays" } else { "Room if all fly" }
-    figure_row(title, "", "{room}", ink.plain)
+    figure_row(title, "", "{room}", Style { underline: true })
   }
 
-  ui.separator()
-  aboard = sheet else return ui.label("It hasn't left yet.", style: ink.future)
-  extra = aboard.minus(leg.booked)
+  aboard = known.sheets.get(at) else return ui.label("It hasn't left yet.", style: ink.future)
   figure_row("Really aboard", "{aboard.pieces}", "{aboard.kg}", ink.plain)
-  style = if aboard == leg.booked { ink.faint } else { ink.suitcase }
-  figure_row("Difference", ink.signed(extra.pieces), ink.signed(extra.kg), style)
+  surplus_row("Difference", aboard.minus(leg.booked))
+  if notebook.unexplained(place, known, at) is some(rest) { surplus_row("Unexplained", rest) }
+}
+
+fn surplus_row(title: Str, extra: Load) {
+  style = if extra.pieces == 0 and extra.kg == 0 { ink.faint } else { ink.suitcase }
+  figure_row(title, ink.signed(extra.pieces), ink.signed(extra.kg), style)
 }
 
 fn figure_row(title: Str, pieces: Str, kg: Str, style: Style) {
-  ui.label("{title.pad_end(16)}{pieces.pad_start(6)}{kg.pad_start(6)}", style: style)
+  ui.label("{title.pad_end(title_width)}{pieces.pad_start(6)}{kg.pad_start(6)}", style: style)
 }
