@@ -75,6 +75,14 @@ pub fn Desk.go_to(edit self, known: Records, now: Minute) {
   @cursor = known.legs.count(leg => leg.departs < now)
 }
 
+// Moves to a leg, with filters that show it.
+pub fn Desk.go_to_leg(edit self, known: Records, at: Size) {
+  leg = known.legs[at]
+  if @day is not none { @day = clock.day_of(leg.departs) }
+  @island = leg.from
+  @cursor = at
+}
+
 // A plane that hasn't left has no sheet to open.
 pub fn Desk.open_sheet(edit self, known: Records) {
   if @selected_leg(known) is some(at) and at < known.sheets.size { _ = @opened.add(at) }
@@ -82,9 +90,10 @@ pub fn Desk.open_sheet(edit self, known: Records) {
 
 pub fn Desk.toggle_mark(edit self, known: Records) {
   leg = @selected_leg(known) else return
-  mark = Mark { bag: @pencil, leg }
-  if @marks.has(mark) { _ = @marks.swap_remove(mark) } else { _ = @marks.add(mark) }
+  if @has_mark(@pencil, leg) { @rub_out(leg) } else { _ = @marks.add(Mark { bag: @pencil, leg }) }
 }
+
+pub fn Desk.rub_out(edit self, leg: Size) { _ = @marks.swap_remove(Mark { bag: @pencil, leg }) }
 
 pub fn Desk.take_next_pencil(edit self, known: Records) {
   @pencil = (@pencil + 1) % known.missing().size

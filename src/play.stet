@@ -12,6 +12,7 @@ pub type Page =
   | case_file
   | handbook
   | desk
+  | notebook(Size)        // The pencil's marked legs, and the row that's chosen.
   | ordering(Order?)      // The orders, and the one that's chosen.
   | passing(Order, Size)  // A replay of the hour that was just spent, this many minutes in.
   | report
@@ -80,6 +81,7 @@ pub fn Play.press(edit self, key: Key) {
       @pick_up_paper(key)
     }
     :desk => @press_at_desk(key)
+    :notebook(row) => @press_in_notebook(row, key)
     :ordering(chosen) => @press_in_order(chosen, key)
     :passing(_, _) => @end_replay()
     :report => if key is :enter | :escape { @page = :desk }
@@ -153,6 +155,7 @@ fn Play.press_at_desk(edit self, key: Key) {
     :enter => @desk.open_sheet(known)
     :char(' ') => @desk.toggle_mark(known)
     :char('b') => @desk.take_next_pencil(known)
+    :char('t') => @page = :notebook(0)
     :char('n') => @desk.go_to(known, @case.game.now())
     :char('s') => @offer(@desk.island.map(island => Order.search(island)))
     :char('w') => @offer(:wait)
@@ -160,6 +163,41 @@ fn Play.press_at_desk(edit self, key: Key) {
     :char('0') => @desk.choose_island(known, none)
     else => if island_for(key) is some(island) { @desk.choose_island(known, island) }
   }
+}
+
+fn Play.press_in_notebook(edit self, row: Size, key: Key) {
+  known = @case.game.records()
+  chosen = @desk.marked_legs(known, @desk.pencil).get(row)
+  match key {
+    :up => @choose_row(row - 1)
+    :down => @choose_row(row + 1)
+    :page_up => @choose_row(row - rows_per_page)
+    :page_down => @choose_row(row + rows_per_page)
+    :home => @choose_row(0)
+    :end => @choose_row(known.legs.size)
+    :enter => if chosen is some(at) { @go_to_leg(at) }
+    :char(' ') => if chosen is some(at) {
+      @desk.rub_out(at)
+      @choose_row(row)
+    }
+    :char('b') => {
+      @desk.take_next_pencil(known)
+      @choose_row(0)
+    }
+    :escape | :char('t') => @page = :desk
+    else => {}
+  }
+}
+
+// The choice stops at the notebook's first and last legs.
+fn Play.choose_row(edit self, row: Int) {
+  count = @desk.marked_legs(@case.game.records(), @desk.pencil).size
+  @page = :notebook(row.clamp(0, max(count - 1, 0)))
+}
+
+fn Play.go_to_leg(edit self, at: Size) {
+  @desk.go_to_leg(@case.game.records(), at)
+  @page = :desk
 }
 
 fn Play.pick_up_paper(edit self, key: Key) {

@@ -6,6 +6,7 @@ import ./clock
 import ./islands { Island }
 import ./view
 
+const up = "\x1b[A"
 const down = "\x1b[B"
 const right = "\x1b[C"
 const home = "\x1b[H"
@@ -44,7 +45,7 @@ fn Player.visit(edit self, name: Str) {
   @press(
     "0{home}{down.repeat(known.legs.count(other => day.at(0) <= other.departs < leg.departs))}"
   )
-  expect ui.highlighted_text(@frame()).contains(name)
+  expect @is_on(name)
 }
 
 fn Player.mark(edit self, names: [Str]) {
@@ -57,6 +58,18 @@ fn Player.mark(edit self, names: [Str]) {
 fn Player.open(edit self, name: Str) {
   @visit(name)
   @press("\r")
+}
+
+fn Player.is_on(edit self, name: Str) -> Bool { ui.highlighted_text(@frame()).contains(name) }
+
+// Returns the notebook's rows, each as a leg's name.
+fn Player.notes(edit self) -> List<Text> {
+  expect @sees("Notebook")
+  @frame().text().lines().filter(line => line.contains("→")).map(line => {
+    inside = line.replace("│", "")
+    words = inside.words().list()
+    "{words[3]} {words[4]}"
+  })
 }
 
 test "the case file letters the bags, and b goes round their pencils in that order" {
@@ -92,6 +105,12 @@ test "each mark comes off Unexplained, and leaves the Sheet column alone" {
   player.press("bbb ")
   expect player.sees("Unexplained 0 0") and player.sees("Marks A D Pieces")
   expect player.sees("+ Thu 07:53 251 2/3 Eskay → Brill 08:33 +2 +46")
+
+  player.press("t")
+  expect player.sees("Pencil D, 19 kg, booked on flight 155, Wed 13:03, Avoa to Cawdy")
+  expect player.sees("Thu 07:53 251 2/3 Eskay → Brill 08:33 +2 +46")
+  player.press(" t")
+  expect player.sees("A Thu 07:53 251 2/3") and player.sees("Unexplained +1 +19")
 }
 
 test "a sheet has room for every letter, and the chart for every island" {
@@ -113,4 +132,62 @@ test "a sheet that's closed or still due has no Unexplained" {
   player.open("457 3/3")
   player.press(" ")
   expect player.sees("Marks A") and not player.sees("Unexplained")
+}
+
+test "an empty notebook's trail ends at the booked departure, and Enter and Space do nothing" {
+  var player = Player.new()
+  desk = player.frame().runs()
+  expect player.sees("t notebook")
+  player.press("t")
+  expect player.notes().is_empty() and player.sees("Trail ends at Cawdy, Wed 12:12")
+
+  before = copy player.app.play
+  player.press(each("\r", " ", up, down))
+  expect player.app.play == before
+
+  player.press("b")
+  expect player.sees("Pencil B, 15 kg") and player.sees("Trail ends at Dunna, Fri 17:08")
+  player.press("bbbb{each("t", "\x1b")}")
+  expect player.frame().runs() == desk
+}
+
+test "the notebook lists legs by departure, and Enter goes to one without opening it" {
+  var player = Player.new()
+  player.mark(["130 2/2", "129 2/3", "129 1/3"])
+  player.press("{right}8t")
+  expect player.notes() == ["129 1/3", "129 2/3", "130 2/2"]
+  expect player.sees("Trail ends at Brill, Wed 15:42")
+
+  player.press("{down}\r")
+  expect player.is_on("129 2/3") and player.is_on("Wed 9") and player.is_on("2 Brill")
+  expect player.sees("Enter opens the sheet.")
+  player.press("\r")
+  expect player.sees("Unexplained -1 -27")
+}
+
+test "rubbing a leg out chooses the next, or else the last" {
+  var player = Player.new()
+  player.mark(["129 1/3", "129 2/3", "130 2/2"])
+  player.press("t{down} ")
+  expect player.is_on("130 2/2")
+  player.press(" ")
+  expect player.is_on("129 1/3") and player.sees("Trail ends at Brill, Wed 12:32")
+  player.press("  ")
+  expect player.notes().is_empty()
+}
+
+test "a long notebook scrolls to every leg, with the trail's end always showing" {
+  var player = Player.new()
+  player.press(" {down}".repeat(30) + "t")
+  legs = copy player.app.play?.case.game.records().legs else panic("the case is open")
+  names = legs[..30].map(leg => "{clock.day_and_time_text(leg.departs)} {leg.flight}")
+  for name in names {
+    expect player.is_on(name) and player.sees("Trail ends")
+    player.press(down)
+  }
+
+  for (key, row) in [(up, 28), ("\x1b[5~", 18), (home, 0), ("\x1b[6~", 10), ("\x1b[F", 29)] {
+    player.press(key)
+    expect player.is_on(names[row])
+  }
 }

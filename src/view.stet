@@ -9,6 +9,7 @@ import ./view/ending
 import ./view/flights
 import ./view/header
 import ./view/ink
+import ./view/notes
 import ./view/orders
 import ./view/papers
 import ./view/question
@@ -91,6 +92,17 @@ fn draw(play: Play) {
       ink.key_line([("Enter", "to the records"), ("c", "case file"), ("q", "quit")])
     }
     :desk | :ordering(_) | :report => desk_page(play)
+    :notebook(row) => {
+      notes.page(play.desk, play.case.game.records(), row)
+      ink.key_line([
+        ("↑↓", "choose"),
+        ("Enter", "go"),
+        ("Space", "rub out"),
+        ("b", "pencil"),
+        ("Esc", "desk"),
+        ("q", "quit"),
+      ])
+    }
     :passing(order, _) => {
       searched = if order is :search(island) { island } else { none }
       title = if searched is some(island) {

@@ -403,7 +403,9 @@ test "an Enter that answers the question spends no hour, and only y quits" {
 
 // From the desk, these lead to each page that comes before the ending. The first scrolls the case
 // file part of the way, and the last leads to the replay of a catch.
-const ways_to_pages = ["s3\r\r\rc\x1b[B", "h", "3\x1b[B ", "s", "s3", "w\r", "w\r\r", "w\r\r\rs5\r"]
+const ways_to_pages = [
+  "s3\r\r\rc\x1b[B", "h", "3\x1b[B ", " \x1b[B t\x1b[B", "s", "s3", "w\r", "w\r\r", "w\r\r\rs5\r",
+]
 
 // Ctrl-Y, Shift-Tab, Ctrl-↓ and Shift-↑
 const modified_keys = ["\x19", "\x1b[Z", "\x1b[1;5B", "\x1b[1;2A"]
@@ -586,7 +588,7 @@ test "the chart has the islands from west to east" {
 }
 
 const single_keys = [
-  "\r", "\x1b", " ", "0", "1", "5", "8", "9", "c", "h", "n", "s", "w", "é", "\t",
+  "\r", "\x1b", " ", "0", "1", "5", "8", "9", "b", "c", "h", "n", "s", "t", "w", "é", "\t",
   "\x1b[A", "\x1b[B", "\x1b[C", "\x1b[D", "\x1b[H", "\x1b[F", "\x1b[5~", "\x1b[6~",
 ]
 

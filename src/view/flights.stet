@@ -9,6 +9,7 @@ import /src/records { Records }
 import ./ink { run }
 
 const list_width = 49
+pub const headings = "  Leaves    No. Leg From    To    Lands   Sheet"
 
 pub fn filters(place: Desk, known: Records) {
   var dates: List<Run> = [run(" Date   ", ink.faint), run("←→ ", ink.key)]
@@ -20,7 +21,7 @@ pub fn filters(place: Desk, known: Records) {
   ui.row(() => {
     ink.line(dates)
     ui.spacer()
-    ink.key_line([("b", "pencil")])
+    ink.key_line([("b", "pencil"), ("t", "notebook")])
   })
 
   var choices: List<Run> = [run(" Island ", ink.faint)]
@@ -52,26 +53,33 @@ pub fn list(place: Desk, known: Records) {
   count = if selected is some(row) { ", {row + 1} of {rows.size}" } else { "" }
   title = "Flights{count} ── {pencil_text(place, known)}"
   ui.panel(title, width: :fixed(list_width), height: :fill, () => {
-    ui.label("  Leaves    No. Leg From    To    Lands   Sheet", style: ink.faint)
+    ui.label(headings, style: ink.faint)
     cursor = selected else return ui.label(" No flights.")
-    ui.with_size((_, height) => {
-      // The cursor stays near the top, since it's the later flights that matter.
-      first = (cursor - height / 3).clamp(0, max(rows.size - height, 0))
-      for row in first..min(first + height, rows.size) {
-        ink.line(ink.highlighted(leg_row(place, known, rows[row]), row == cursor))
-      }
+    scrolling_rows(rows.size, cursor, row => {
+      at = rows[row]
+      leg_row(place, known, at, is_arrival: place.island == known.legs[at].to)
     })
   })
 }
 
-fn pencil_text(place: Desk, known: Records) -> Text {
+// Shows as many of the rows around the cursor as there's room for.
+pub fn scrolling_rows(count: Size, cursor: Size, runs_of: fn(Size) -> List<Run>) {
+  ui.with_size((_, height) => {
+    // The cursor stays near the top, since it's the later flights that matter.
+    first = (cursor - height / 3).clamp(0, max(count - height, 0))
+    for row in first..min(first + height, count) {
+      ink.line(ink.highlighted(runs_of(row), row == cursor))
+    }
+  })
+}
+
+pub fn pencil_text(place: Desk, known: Records) -> Text {
   "Pencil {ink.letter(place.pencil)}, {place.pencil_bag(known).kg} kg"
 }
 
-fn leg_row(place: Desk, known: Records, at: Size) -> List<Run> {
+pub fn leg_row(place: Desk, known: Records, at: Size, is_arrival: Bool = false) -> List<Run> {
   leg = known.legs[at]
   flight = known.legs_of(leg.flight)
-  is_arrival = place.island == leg.to
   style = if is_arrival {
     ink.faint
   } else if at >= known.sheets.size {

@@ -71,7 +71,7 @@ fn searches(misses: [Report]) {
   })
 }
 
-fn trip_text(booking: Booking) -> Text {
+pub fn trip_text(booking: Booking) -> Text {
   "flight {booking.flight}, {clock.day_and_time_text(booking.departs)}, {booking.from.title} to {booking.to.title}"
 }
 
