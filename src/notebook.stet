@@ -28,3 +28,48 @@ pub fn unexplained(place: Desk, known: Records, at: Size) -> Load? {
   pencilled = Load { pieces: marked.size, kg: marked.sum(bag => bags[bag].kg) }
   known.sheets[at].minus(known.ordinary_load(known.legs[at])).minus(pencilled)
 }
+
+// Why a marked leg can't be right.
+pub type Query =
+  | gap(Island)        // The bag was on this other island.
+  | too_early(Minute)  // It wasn't there until this time.
+  | habit(Minute)      // The crew wouldn't send a stray that reached its shed at this time.
+  | sheet(Load)        // No bags could make up what's unexplained.
+
+pub data Entry { leg: Size, query: Query? }
+
+// Returns the pencil's marked legs in order of departure, each compared with the one above it.
+pub fn entries(place: Desk, known: Records) -> List<Entry> {
+  booking = place.pencil_bag(known)
+  marked = place.marked_legs(known, place.pencil)
+  List.filled_by(marked.size, row => {
+    at = marked[row]
+    above = marked.get(row - 1).map(earlier => known.legs[earlier])
+    query = route_query(known, booking, above, known.legs[at]) else sheet_query(place, known, at)
+    Entry { leg: at, query }
+  })
+}
+
+fn route_query(known: Records, booking: Booking, above: Leg?, leg: Leg) -> Query? {
+  stop = stop_after(booking, above)
+  if leg.from != stop.island { return :gap(stop.island) }
+  if leg.departs < stop.time { return :too_early(stop.time) }
+
+  is_booked_first = leg.flight == booking.flight and leg.departs == booking.departs
+  stays_aboard = above is some(flown) and leg.follows(flown)
+  if is_booked_first or stays_aboard { return none }
+
+  since = if above is some(flown) { reaches_shed(known.legs, flown) } else { booking.departs }
+  if known.crews.at(leg.from).habit.sends_on(leg, since) { none } else { :habit(since) }
+}
+
+// If its flight goes on, a bag only reaches the shed as the plane leaves without it.
+fn reaches_shed(legs: [Leg], flown: Leg) -> Minute {
+  legs.first_where(next => next.follows(flown))?.departs else flown.lands
+}
+
+fn sheet_query(place: Desk, known: Records, at: Size) -> Query? {
+  rest = try unexplained(place, known, at)
+  could_be_bags = (rest.pieces == 0 and rest.kg == 0) or (rest.pieces > 0 and rest.kg > 0)
+  if could_be_bags { none } else { :sheet(rest) }
+}

@@ -62,13 +62,14 @@ fn Player.open(edit self, name: Str) {
 
 fn Player.is_on(edit self, name: Str) -> Bool { ui.highlighted_text(@frame()).contains(name) }
 
-// Returns the notebook's rows, each as a leg's name.
+// Returns the notebook's rows, each as a leg's name and any query.
 fn Player.notes(edit self) -> List<Text> {
   expect @sees("Notebook")
   @frame().text().lines().filter(line => line.contains("→")).map(line => {
     inside = line.replace("│", "")
     words = inside.words().list()
-    "{words[3]} {words[4]}"
+    queries = ["gap", "too early", "habit", "sheet"].filter(query => line.contains(query))
+    (words[3..5] + queries).join(" ")
   })
 }
 
@@ -155,14 +156,20 @@ test "the notebook lists legs by departure, and Enter goes to one without openin
   var player = Player.new()
   player.mark(["130 2/2", "129 2/3", "129 1/3"])
   player.press("{right}8t")
-  expect player.notes() == ["129 1/3", "129 2/3", "130 2/2"]
-  expect player.sees("Trail ends at Brill, Wed 15:42")
+  expect player.notes() == ["129 1/3", "129 2/3", "130 2/2 habit"]
+  expect player.sees("Trail ends at Brill, Wed 15:42") and not player.sees("two hours")
+  player.press(down.repeat(2))
+  expect player.sees(
+    "Dunna sends strays only after two hours in the shed, and the bag would only have reached it on Wed 13:22."
+  )
 
-  player.press("{down}\r")
+  player.press("{up}\r")
   expect player.is_on("129 2/3") and player.is_on("Wed 9") and player.is_on("2 Brill")
   expect player.sees("Enter opens the sheet.")
   player.press("\r")
   expect player.sees("Unexplained -1 -27")
+  player.press("t")
+  expect player.notes() == ["129 1/3", "129 2/3 sheet", "130 2/2 habit"]
 }
 
 test "rubbing a leg out chooses the next, or else the last" {
@@ -190,4 +197,45 @@ test "a long notebook scrolls to every leg, with the trail's end always showing"
     player.press(key)
     expect player.is_on(names[row])
   }
+}
+
+test "the suitcase in its twin's place is unexplained, and marking both is queried" {
+  var player = Player.new()
+  player.open("156 3/3")
+  expect player.sees("Eskay 16:03 ok") and player.sees("Unexplained +1 +27")
+  player.mark(["156 3/3", "129 1/3"])
+  player.press("t")
+  expect player.notes() == ["129 1/3", "156 3/3"] and player.sees("Trail ends at Eskay, Wed 16:03")
+
+  player.press("tbbbb")
+  player.mark(["156 1/3", "156 3/3"])
+  expect player.sees("Unexplained -1 -27")
+  player.press("t{down}")
+  expect player.notes() == ["156 1/3", "156 3/3 gap"]
+  expect player.sees("This leg leaves Brill, but the bag would be at Avoa.")
+  player.press("b{down}")
+  expect player.notes() == ["129 1/3", "156 3/3 sheet"]
+  expect player.sees("no bags could make up its Unexplained of -1 -27.")
+}
+
+test "a leg is queried if it's too early, or against the crew's habit" {
+  var player = Player.new()
+  player.mark(["129 1/3", "156 3/3"])
+  for (name, query, words) in [
+    ("182 1/1", " too early", "This leg leaves before the bag would be at Eskay, on Wed 16:03."),
+    ("157 1/3", " habit", "the bag would only have reached it on Wed 16:03."),
+    ("251 2/3", "", "08:33 · Trail ends"),
+  ] {
+    player.mark([name])
+    player.press("t{down}{down}")
+    expect player.notes() == ["129 1/3", "156 3/3", name + query] and player.sees(words)
+    player.press(" t")
+  }
+}
+
+test "a trail that skips planes isn't queried, even onto the twin's leg" {
+  var player = Player.new()
+  player.mark(["129 1/3", "206 1/3"])
+  player.press(each("t", "\rt"))
+  expect player.notes() == ["129 1/3", "206 1/3"]
 }

@@ -36,6 +36,9 @@ pub fn Leg.is_first(self) -> Bool { @from == @first_stop }
 
 pub fn Leg.is_last(self) -> Bool { @to == @last_stop }
 
+// Says whether this is the next leg of the same flight.
+pub fn Leg.follows(self, other: Leg) -> Bool { @flight == other.flight and @from == other.to }
+
 pub fn Leg.heads_east(self) -> Bool { Int(@to) > Int(@from) }
 
 const opening_hour = 7

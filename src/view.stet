@@ -83,13 +83,11 @@ fn draw(play: Play) {
   match play.page {
     :case_file => {
       has_to_scroll = papers.case_file(play.case)
-      var keys: List<(Str, Str)> = [("Enter", "to the records")]
-      if has_to_scroll { keys.push(("↑↓", "scroll")) }
-      ink.key_line(keys + [("h", "handbook: how to play"), ("q", "quit")])
+      paper_keys(has_to_scroll, ("h", "handbook: how to play"))
     }
     :handbook => {
-      papers.handbook()
-      ink.key_line([("Enter", "to the records"), ("c", "case file"), ("q", "quit")])
+      has_to_scroll = papers.handbook()
+      paper_keys(has_to_scroll, ("c", "case file"))
     }
     :desk | :ordering(_) | :report => desk_page(play)
     :notebook(row) => {
@@ -124,6 +122,12 @@ fn draw(play: Play) {
       ])
     }
   }
+}
+
+fn paper_keys(has_to_scroll: Bool, other_paper: (Str, Str)) {
+  var keys: List<(Str, Str)> = [("Enter", "to the records")]
+  if has_to_scroll { keys.push(("↑↓", "scroll")) }
+  ink.key_line(keys + [other_paper, ("q", "quit")])
 }
 
 fn draw_dialog(play: Play) {

@@ -100,10 +100,15 @@ const handbook_entries = [
     "Searches",
     "Reading is free. A search takes an hour, and finds what's in the shed as that hour ends, so look ahead at the flights that are due. No case needs a guess, but you may have to wait for a sheet.",
   ),
+  (
+    "Notebook",
+    "Unexplained is what was aboard, less the booked bags that aren't in the case file, less the bags that you marked. The notebook queries a leg that doesn't fit the one above it, the crew's habit or a sheet that you've opened. Skipping a plane that would have taken the bag isn't queried.",
+  ),
 ]
 
-pub fn handbook() {
-  _ = sheet_of_paper(
+// Returns whether it's too long to be shown without scrolling.
+pub fn handbook() -> Bool {
+  sheet_of_paper(
     "Baggage handbook",
     () => ui.column(
       () => for (topic, rule) in handbook_entries {

@@ -1,10 +1,12 @@
 // Each entry of the handbook is quoted in full, beside examples of the game doing what it says.
+import /src/desk { Desk }
 import /src/detective
 import /src/game { Game }
 import /src/habits { Crew }
 import /src/handling { Bag, Fate, Tag }
 import /src/helpers { flown, hasty, middle_leg, passing_through, small_airline_at, stray }
 import /src/levels { Level }
+import /src/notebook
 import /src/timetable { Leg, Load }
 
 fn says(topic: Str, sentences: [Str]) -> Bool {
@@ -13,10 +15,10 @@ fn says(topic: Str, sentences: [Str]) -> Bool {
 
 test "the handbook shows the entries that are tested here, and no others" {
   expect handbook_entries.map(entry => entry.0).join(" ")
-    == "Strays Weight Haste Sheds Sheets Searches"
+    == "Strays Weight Haste Sheds Sheets Searches Notebook"
 
-  var session = ui.Session.new((80, 21))  // The header and the keys take the other three rows.
-  screen = session.render((edit provider) => with ui.View = edit provider { handbook() }).text()
+  var session = ui.Session.new((80, 30))  // This is tall enough that it needn't scroll.
+  screen = session.render((edit provider) => with ui.View = edit provider { _ = handbook() }).text()
   shown = screen.lines().filter(line => line.starts_with("│")).join(" ").replace("│", "")
   expect shown.words().list().join(" ")
     == handbook_entries.map(((topic, rule)) => "{topic} {rule}").join(" ")
@@ -128,6 +130,27 @@ test "the handbook is right about searches" {
   game.spend_hour(:search(island))
   expect game.now() == clock.today.at(12) and game.is_found == (island is :eskay)
   expect detective.play(Game.new(small_airline_at(7), 3)).reports[0].order is :wait
+}
+
+test "the handbook is right about the notebook" {
+  expect says("Notebook", [
+    "Unexplained is what was aboard, less the booked bags that aren't in the case file,",
+    "less the bags that you marked.",
+    "The notebook queries a leg that doesn't fit the one above it,",
+    "the crew's habit or a sheet that you've opened.",
+    "Skipping a plane that would have taken the bag isn't queried.",
+  ])
+
+  // The suitcase is marked out of Avoa on 306, though 300 took it from there hours before.
+  known = small_airline_at(13).records
+  var place = Desk.new(clock.today)
+  place.go_to_leg(known, 7)
+  place.toggle_mark(known)
+  expect notebook.entries(place, known)[0].query is none
+
+  // Only the 15 kg bag was aboard.
+  place.open_sheet(known)
+  expect notebook.entries(place, known)[0].query == :sheet(Load { pieces: 0, kg: -5 })
 }
 
 // The rest takes a sentence at its word, and tries it on every kind of bag that a plane can meet.
