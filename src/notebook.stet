@@ -20,6 +20,11 @@ pub fn trail_end(place: Desk, known: Records) -> Stop {
   stop_after(place.pencil_bag(known), marked.last().map(at => known.legs[at]))
 }
 
+// Returns the first leg to leave from there, whatever the crew's habit.
+pub fn first_departure(known: Records, stop: Stop) -> Size? {
+  known.legs.find_where(leg => leg.from == stop.island and leg.departs >= stop.time)
+}
+
 // Returns what an opened sheet has beyond the ordinary bags and the ones that are marked on it.
 pub fn unexplained(place: Desk, known: Records, at: Size) -> Load? {
   if not place.opened.has(at) { return none }

@@ -5,6 +5,7 @@ import ./clock { Minute }
 import ./desk { Desk }
 import ./game { Order }
 import ./islands { Island }
+import ./notebook
 
 const rows_per_page = 10
 
@@ -22,6 +23,7 @@ pub type Play {
   pub readonly case: Case,
   pub readonly desk: Desk,
   pub readonly page: Page = :case_file,
+  pub readonly dead_end: Island? = none,  // where the last key found no plane to follow
 }
   // The ending, which gives the trail away, is only shown once the case is over.
   claim if @page is :ending { @case.game.is_found or @case.game.hours_left == 0 }
@@ -74,6 +76,7 @@ pub fn Play.press(edit self, key: Key) {
     if old @page is :ordering(none) { @page is :ordering(none) } else { @page is not :ordering(_) }
   }
 
+  @dead_end = none
   match @page {
     :case_file | :handbook => if key is :enter | :escape {
       @page = :desk
@@ -156,6 +159,7 @@ fn Play.press_at_desk(edit self, key: Key) {
     :char(' ') => @desk.toggle_mark(known)
     :char('b') => @desk.take_next_pencil(known)
     :char('t') => @page = :notebook(0)
+    :char('f') => @follow()
     :char('n') => @desk.go_to(known, @case.game.now())
     :char('s') => @offer(@desk.island.map(island => Order.search(island)))
     :char('w') => @offer(:wait)
@@ -184,6 +188,7 @@ fn Play.press_in_notebook(edit self, row: Size, key: Key) {
       @desk.take_next_pencil(known)
       @choose_row(0)
     }
+    :char('f') => @follow()
     :escape | :char('t') => @page = :desk
     else => {}
   }
@@ -193,6 +198,16 @@ fn Play.press_in_notebook(edit self, row: Size, key: Key) {
 fn Play.choose_row(edit self, row: Int) {
   count = @desk.marked_legs(@case.game.records(), @desk.pencil).size
   @page = :notebook(row.clamp(0, max(count - 1, 0)))
+}
+
+fn Play.follow(edit self) {
+  known = @case.game.records()
+  end = notebook.trail_end(@desk, known)
+  if notebook.first_departure(known, end) is some(at) {
+    @go_to_leg(at)
+  } else {
+    @dead_end = end.island
+  }
 }
 
 fn Play.go_to_leg(edit self, at: Size) {

@@ -9,6 +9,7 @@ import ./view
 const up = "\x1b[A"
 const down = "\x1b[B"
 const right = "\x1b[C"
+const left = "\x1b[D"
 const home = "\x1b[H"
 
 type Player { app: App, session: ui.Session }
@@ -61,6 +62,17 @@ fn Player.open(edit self, name: Str) {
 }
 
 fn Player.is_on(edit self, name: Str) -> Bool { ui.highlighted_text(@frame()).contains(name) }
+
+// Returns the date and the island that are picked.
+fn Player.filters(edit self) -> Text {
+  @frame()
+    .runs()[2..4]
+    .map(row => {
+      picked = row.filter(part => part.style.reverse).map(part => part.text).join("")
+      "{picked.trim()}"
+    })
+    .join(", ")
+}
 
 // Returns the notebook's rows, each as a leg's name and any query.
 fn Player.notes(edit self) -> List<Text> {
@@ -164,7 +176,7 @@ test "the notebook lists legs by departure, and Enter goes to one without openin
   )
 
   player.press("{up}\r")
-  expect player.is_on("129 2/3") and player.is_on("Wed 9") and player.is_on("2 Brill")
+  expect player.is_on("129 2/3") and player.filters() == "Wed 9, 2 Brill"
   expect player.sees("Enter opens the sheet.")
   player.press("\r")
   expect player.sees("Unexplained -1 -27")
@@ -238,4 +250,44 @@ test "a trail that skips planes isn't queried, even onto the twin's leg" {
   player.mark(["129 1/3", "206 1/3"])
   player.press(each("t", "\rt"))
   expect player.notes() == ["129 1/3", "206 1/3"]
+}
+
+test "f follows the pencil's trail a leg at a time, for free" {
+  var player = Player.new()
+  player.press(each("", "t"))
+  expect player.sees("f follow")
+  player.press("f")
+  expect player.is_on("Wed 12:12 129 1/3") and player.filters() == "Wed 9, 3 Cawdy"
+  expect player.sees("Enter opens the sheet.")
+  player.press("\r")
+  expect player.sees("Difference 0 0") and player.sees("Unexplained +1 +27")
+  player.press(" ")
+  expect player.is_on("A Wed 12:12 129 1/3") and player.sees("Unexplained 0 0")
+
+  player.press("f")
+  expect player.is_on("Wed 12:42 129 2/3") and player.filters() == "Wed 9, 2 Brill"
+  player.press("bf")
+  expect player.is_on("Fri 17:08 357 1/3") and player.filters() == "Fri 11, 4 Dunna"
+  player.press("bbbb")
+  expect player.sees("Pencil A, 27 kg") and player.sees("Sat 10:00")
+}
+
+test "f turns to the leg's date, unless that's on All" {
+  var player = Player.new()
+  player.mark(["257 3/3"])
+  (keys, date) = each(("", "Fri 11"), ("{left}{left}", "All"))
+  player.press("{keys}f")
+  expect player.is_on("Fri 07:23 351 1/2") and player.filters() == "{date}, 2 Brill"
+}
+
+test "with no later plane, f says so until the next key, and moves nothing" {
+  var player = Player.new()
+  player.mark(["257 3/3", "457 3/3"])
+  player.press(each("", "t{down}"))
+  (page, desk) = (player.frame().runs(), copy player.app.play?.desk)
+  player.press("f")
+  expect player.sees("No later plane leaves Eskay.")
+  expect player.frame().runs()[..23] == page[..23] and player.app.play?.desk == desk
+  player.press("x")
+  expect player.frame().runs() == page
 }

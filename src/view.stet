@@ -92,11 +92,12 @@ fn draw(play: Play) {
     :desk | :ordering(_) | :report => desk_page(play)
     :notebook(row) => {
       notes.page(play.desk, play.case.game.records(), row)
-      ink.key_line([
+      keys_or_dead_end(play, [
         ("↑↓", "choose"),
         ("Enter", "go"),
         ("Space", "rub out"),
         ("b", "pencil"),
+        ("f", "follow"),
         ("Esc", "desk"),
         ("q", "quit"),
       ])
@@ -153,5 +154,10 @@ fn desk_page(play: Play) {
     keys.push(("s", "ending"))
   }
 
-  ink.key_line(keys + [("c", "case"), ("h", "handbook"), ("q", "quit")])
+  keys_or_dead_end(play, keys + [("c", "case"), ("h", "handbook"), ("q", "quit")])
+}
+
+fn keys_or_dead_end(play: Play, keys: [(Str, Str)]) {
+  island = play.dead_end else return ink.key_line(keys)
+  ui.label(" No later plane leaves {island.title}.", style: ink.bad)
 }

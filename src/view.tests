@@ -590,7 +590,7 @@ test "the chart has the islands from west to east" {
 }
 
 const single_keys = [
-  "\r", "\x1b", " ", "0", "1", "5", "8", "9", "b", "c", "h", "n", "s", "t", "w", "é", "\t",
+  "\r", "\x1b", " ", "0", "1", "5", "8", "9", "b", "c", "f", "h", "n", "s", "t", "w", "é", "\t",
   "\x1b[A", "\x1b[B", "\x1b[C", "\x1b[D", "\x1b[H", "\x1b[F", "\x1b[5~", "\x1b[6~",
 ]
 

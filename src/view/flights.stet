@@ -21,7 +21,7 @@ pub fn filters(place: Desk, known: Records) {
   ui.row(() => {
     ink.line(dates)
     ui.spacer()
-    ink.key_line([("b", "pencil"), ("t", "notebook")])
+    ink.key_line([("b", "pencil"), ("t", "notebook"), ("f", "follow")])
   })
 
   var choices: List<Run> = [run(" Island ", ink.faint)]
