@@ -6,6 +6,7 @@ import ./desk { Desk }
 import ./game { Order }
 import ./islands { Island }
 import ./notebook
+import ./tally { Tally }
 
 const rows_per_page = 10
 
@@ -24,6 +25,7 @@ pub type Play {
   pub readonly desk: Desk,
   pub readonly page: Page = :case_file,
   pub readonly dead_end: Island? = none,  // where the last key found no plane to follow
+  pub readonly tally: Tally? = none,      // of the marks as they were when the case ended
 }
   // The ending, which gives the trail away, is only shown once the case is over.
   claim if @page is :ending { @case.game.is_found or @case.game.hours_left == 0 }
@@ -126,6 +128,7 @@ fn Play.press_in_order(edit self, chosen: Order?, key: Key) {
   match key {
     :enter => if chosen is some(order) {
       @case.game.spend_hour(order)
+      @tally = Tally.of(@desk, @case.game)
       @page = :passing(order, 0)
     }
     :escape => @page = :desk

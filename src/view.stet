@@ -114,7 +114,7 @@ fn draw(play: Play) {
       ink.key_line([("Enter", "skip")])
     }
     :ending => {
-      ending.page(play.case)
+      ending.page(play.case, play.tally)
       ink.key_line([
         ("n", "new case"),
         ("↑↓", "scroll"),

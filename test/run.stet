@@ -10,10 +10,12 @@ const steps = [
   ("", "open case 2027"),
   ("\r", "Mrs Okafor's battered suitcase"),
   ("\r4\x1b[F\r", "Dunna → Fenn  18:33  +2 +43"),
+  ("f t", "Trail ends at"),
   ("q", "Quit Agent case 2027?"),
-  ("\r0s\r", "Choose one of these orders."),
+  ("\rt0s\r", "Choose one of these orders."),
   ("w\r", "The ship sails in 3 hours"),
   ("\rs5\r", "Found at the first search!"),
+  ("", "0 of its 8 legs, and 1 that it didn't fly."),  // Its booked first leg left it behind.
 ]
 
 // Plays the program's output on `screen`, which is a terminal emulator, until that shows `text`.

@@ -5,11 +5,16 @@ import /src/airline { Step }
 import /src/cases { Case }
 import /src/clock
 import /src/game { Report }
+import /src/tally { Tally }
 import ./ink { run }
 
-pub fn page(case: Case) {
+pub fn page(case: Case, tally: Tally?) {
   trail = case.game.trail() else panic("the ending is only shown once the case is over")
-  ui.column(padding: (1, 1), () => if case.game.is_found { caught(case) } else { missed(case) })
+  ui.column(padding: (1, 1), () => {
+    if case.game.is_found { caught(case) } else { missed(case) }
+    if tally is some(counted) { ui.label(tally_text(counted), style: ink.strong) }
+  })
+
   ui.panel("Where it went", height: :fill, () => ui.scroll("trail", () => {
     for (_, row) in timeline(trail, case.game.reports) { ink.line(row) }
   }))
@@ -38,6 +43,11 @@ fn missed(case: Case) {
   ui.text(
     "{story.owner} waves from the rail in yesterday's clothes. The {story.look} suitcase has a holiday of its own, with {story.contents}."
   )
+}
+
+fn tally_text(tally: Tally) -> Text {
+  wrong = if tally.wrong == 0 { "none" } else { "{tally.wrong}" }
+  "You pencilled {tally.right} of its {tally.flown} legs, and {wrong} that it didn't fly."
 }
 
 // The suitcase's steps and the player's orders, in the order that they happened.
