@@ -1,0 +1,130 @@
+// The rules that must always hold, tried on whole weeks.
+import random
+import ./draft
+import ./levels { Level }
+import /test/reader
+import ./helpers
+
+// Flies a whole week. Returns its records, and the legs that each lettered bag really flew.
+fn week_with_trails(seed: Int, level: Level) -> (Records, List<List<Size>>) {
+  var rng = random.new(seed)
+  var week = draft.airline(edit rng, level)
+  as_dealt = [week.records.suitcase] + week.records.also_missing
+  bags = week.records.missing().map(booking => as_dealt.find(booking) else panic("it was dealt"))
+  var trails = List.filled(bags.size, List<Size>())
+  for at, leg in copy week.records.legs {
+    islands = bags.map(bag => week.bags[bag].island)
+    week.run_for(leg.departs + 1 - week.now)
+    for letter, bag in bags {
+      if week.bags[bag].island != islands[letter] { trails[letter].push(at) }
+    }
+  }
+
+  (week.records, trails)
+}
+
+// `marks` has a list of legs for every bag, so this ends up with A's pencil.
+fn desk_with(known: Records, marks: [List<Size>], is_opened: fn(Size) -> Bool) -> Desk {
+  var place = Desk.new(clock.today)
+  for legs in marks {
+    for at in legs {
+      place.go_to_leg(known, at)
+      place.toggle_mark(known)
+    }
+
+    place.take_next_pencil(known)
+  }
+
+  for at in 0..known.legs.size {
+    place.go_to_leg(known, at)
+    if is_opened(at) { place.open_sheet(known) }
+  }
+
+  place
+}
+
+test "true legs from the start are never queried" (seed: Int, level: Level) {
+  set_time_limit(120s)
+  (week, trails) = week_with_trails(seed, level)
+  var rng = random.new(seed)
+  known = Records { ..week, sheets: week.sheets[..week.sheets.size - rng.below(50)] }
+  marks = trails.map(legs => copy legs.first_items(rng.between(0, 2 * legs.size)))
+  var place = desk_with(known, marks, _ => true)
+  for legs in marks {
+    expect entries(place, known) == legs.map(leg => Entry { leg, query: none })
+    place.take_next_pencil(known)
+  }
+
+  // What's unexplained is just the missing bags that were aboard and aren't marked.
+  for at in 0..known.sheets.size {
+    var unmarked = Load {}
+    for bag, booking in known.missing() {
+      if trails[bag].has(at) and not marks[bag].has(at) { unmarked = unmarked.plus(booking.kg) }
+    }
+
+    expect unexplained(place, known, at) == unmarked
+  }
+}
+
+// The queries as NOTES.md words them, for sheets that are closed. It calls none of the game's
+// rules.
+fn model_query(known: Records, booking: Booking, above: Leg?, leg: Leg) -> Query? {
+  (island, arrived) = (above?.to else booking.from, above?.lands else booking.departs)
+  if leg.from != island { return :gap(island) }
+  if leg.departs < arrived { return :too_early(arrived) }
+
+  // The booked first leg involves no shed, even if an earlier leg is marked.
+  if known.legs.first_where(other => other.flight == booking.flight) == leg { return none }
+
+  // Nor does the leg that the bag's plane flies next.
+  flight = known.legs.filter(other => other.flight == (above?.flight else booking.flight))
+  onward = flight.get(flight.count(other => other.departs < arrived))
+  if onward == leg { return none }
+
+  since = onward?.departs else arrived
+  wording = known.crews.by_island[Int(island)].habit.wording
+  if reader.is_promised(wording, leg, leg.departs - since) { none } else { :habit(since) }
+}
+
+test "any marks get the model's queries, and f's leg is the earliest" (seed: Int, level: Level) {
+  set_time_limit(120s)
+  var rng = random.new(seed)
+  known = draft.airline(edit rng, level).records
+  for bag, booking in known.missing() {
+    // Most of these lead on from the last, since legs that are picked at random would all be gaps.
+    var legs = List<Size>(), island = booking.from, time = booking.departs
+    for at, leg in known.legs {
+      if not rng.chance(if leg.from == island and leg.departs > time - 30 { 0.5 } else { 0.01 }) {
+        continue
+      }
+
+      legs.push(at)
+      (island, time) = (leg.to, leg.lands)
+    }
+
+    var place = desk_with(known, List.filled(known.missing().size, legs), _ => false)
+    for _ in 0..bag { place.take_next_pencil(known) }
+    var above: Leg? = none, expected = List<Entry>()
+    for at in legs {
+      expected.push(Entry { leg: at, query: model_query(known, booking, above, known.legs[at]) })
+      above = known.legs[at]
+    }
+
+    expect entries(place, known) == expected
+    later = known.legs.filter(leg => leg.from == island and leg.departs >= time)
+    followed = first_departure(known, trail_end(place, known))
+    expect followed.map(at => known.legs[at].departs) == later.map(leg => leg.departs).min()
+  }
+}
+
+test "a sheet is queried unless both figures are zero, or both are above it" {
+  rest = Load { pieces: each(-1..=1), kg: each(-1..=1) }
+  var known = helpers.small_airline_at(12).records
+  known.sheets[0] = Load { pieces: 2 + rest.pieces, kg: 28 + rest.kg }
+  query = entries(desk_with(known, [[0], []], _ => true), known)[0].query
+  if rest == Load {} or rest == Load { pieces: 1, kg: 1 } {
+    expect query is none
+  } else {
+    expect query == :sheet(rest)
+  }
+}
