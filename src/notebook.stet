@@ -2,6 +2,7 @@
 // player, so it never reads a sheet that's closed.
 import ./clock { Minute }
 import ./desk { Desk }
+import ./handling { Bag, Kg }
 import ./islands { Island }
 import ./records { Booking, Records }
 import ./timetable { Leg, Load }
@@ -22,6 +23,16 @@ pub fn trail_end(place: Desk, known: Records) -> Stop {
 
 // Returns the first leg to leave from there, whatever the crew's habit.
 pub fn first_departure(known: Records, stop: Stop) -> Size? {
+  claim if result is some(at) {
+    known.legs.get(at) is some(leg) and leg.from == stop.island and leg.departs >= stop.time
+  }
+
+  claim every at, leg in known.legs {
+    if leg.from == stop.island and leg.departs >= stop.time {
+      result is some(first) and first <= at
+    }
+  }
+
   known.legs.find_where(leg => leg.from == stop.island and leg.departs >= stop.time)
 }
 
@@ -45,14 +56,16 @@ pub data Entry { leg: Size, query: Query? }
 
 // Returns the pencil's marked legs in order of departure, each compared with the one above it.
 pub fn entries(place: Desk, known: Records) -> List<Entry> {
-  booking = place.pencil_bag(known)
   marked = place.marked_legs(known, place.pencil)
   List.filled_by(marked.size, row => {
-    at = marked[row]
     above = marked.get(row - 1).map(earlier => known.legs[earlier])
-    query = route_query(known, booking, above, known.legs[at]) else sheet_query(place, known, at)
-    Entry { leg: at, query }
+    Entry { leg: marked[row], query: query_of(place, known, above, marked[row]) }
   })
+}
+
+fn query_of(place: Desk, known: Records, above: Leg?, at: Size) -> Query? {
+  booking = place.pencil_bag(known)
+  route_query(known, booking, above, known.legs[at]) else sheet_query(place, known, at)
 }
 
 fn route_query(known: Records, booking: Booking, above: Leg?, leg: Leg) -> Query? {
@@ -77,4 +90,51 @@ fn sheet_query(place: Desk, known: Records, at: Size) -> Query? {
   rest = try unexplained(place, known, at)
   could_be_bags = (rest.pieces == 0 and rest.kg == 0) or (rest.pieces > 0 and rest.kg > 0)
   if could_be_bags { none } else { :sheet(rest) }
+}
+
+// Whatever the closed sheets say, every sum and query is the same, and so is the leg to follow.
+pub proof fn closed_sheets_are_ignored(
+  place: Desk,
+  known: Records,
+  forged: Records,
+  above: Leg?,
+  at: Size,
+) {
+  require forged == Records { ..known, sheets: forged.sheets }
+  require every opened in place.opened { forged.sheets.get(opened) == known.sheets.get(opened) }
+
+  claim unexplained(place, known, at) == unexplained(place, forged, at)
+  claim query_of(place, known, above, at) == query_of(place, forged, above, at)
+  claim trail_end(place, known) == trail_end(place, forged)
+  claim first_departure(known, trail_end(place, known))
+    == first_departure(forged, trail_end(place, forged))
+}
+
+// A bag lands, and is left there if its flight goes on. No leg that the crew would then really send
+// it on is queried for its route.
+pub proof fn true_routes_pass(known: Records, booking: Booking, bag: Bag, flown: Leg, leg: Leg) {
+  spec landed = bag.after(flown, :carried)
+  spec onward =
+    known.legs.first_where(next => next.flight == flown.flight and next.from == flown.to)
+  spec waiting = if onward is some(next) { landed.after(next, :left_behind) } else { landed }
+
+  require if onward is some(next) { landed.spot is :hold(_) and flown.lands < next.departs }
+
+  claim if waiting.spot is :shed and waiting.is_due_on(leg, known.crews.at(leg.from)) {
+    route_query(known, booking, flown, leg) is none
+  }
+}
+
+// Nor is a sheet that has the ordinary bags, all of the marked ones, and any others.
+pub proof fn true_sheets_pass(place: Desk, known: Records, at: Size, others: [Kg]) {
+  require at < known.sheets.size <= known.legs.size
+
+  claim if known.ordinary_load(known.legs[at]) returns ordinary
+      and place.marked_bags(known, at) returns marked {
+    if known.sheets[at].pieces == ordinary.pieces + marked.size + others.size
+        and known.sheets[at].kg
+          == ordinary.kg + marked.sum(bag => known.missing()[bag].kg) + others.sum() {
+      sheet_query(place, known, at) is none
+    }
+  }
 }

@@ -29,7 +29,10 @@ pub type Play {
 }
   // The ending, which gives the trail away, is only shown once the case is over.
   claim if @page is :ending { @case.game.is_found or @case.game.hours_left == 0 }
-  claim every pub method except [press] { @case == old @case }
+  claim every pub method except [press] { @case == old @case and @tally == old @tally }
+
+  // Orders are only offered while it's open, so no later Enter can count the marks again.
+  claim if @page is :ordering(_) { not @case.game.is_found and @case.game.hours_left > 0 }
 
   // A case only counts as ended once it has come to its ending's page.
   claim every pub method {
@@ -78,6 +81,15 @@ pub fn Play.press(edit self, key: Key) {
     if old @page is :ordering(none) { @page is :ordering(none) } else { @page is not :ordering(_) }
   }
 
+  // The tally is fixed once the case is over.
+  claim if (old @case).game.status() is not :searching { @tally == old @tally }
+
+  // Only Enter at the desk opens a sheet, so f and the notebook never do.
+  claim if not (old @page is :desk and key is :enter) { @desk.opened == (old @desk).opened }
+
+  // When there's no plane to follow, nothing moves.
+  claim if @dead_end is not none { @desk == old @desk and @page == old @page }
+
   @dead_end = none
   match @page {
     :case_file | :handbook => if key is :enter | :escape {
@@ -125,6 +137,8 @@ pub fn Play.shown_time(self) -> Minute {
 }
 
 fn Play.press_in_order(edit self, chosen: Order?, key: Key) {
+  proved require @page is :ordering(_)
+
   match key {
     :enter => if chosen is some(order) {
       @case.game.spend_hour(order)
