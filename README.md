@@ -12,6 +12,8 @@ It needs a terminal of at least 80 by 24, and asks for more room in a smaller on
 2. Pick that island, read its crew's habit, and open the sheets of the planes that suit it. `+1 +21` is your bag riding as a stray, and `+2 +43` may be your bag with a 22 kg one. On a flight in the case file, allow for the bag that missed it: `0 +3` may be yours in the place of an 18 kg one.
 3. When you reach the present, look ahead at the flights that are due. Search the shed where the bag will be when the hour ends, or wait if it will be in the air.
 
+Each bag in the case file has a letter and a pencil. Mark the legs that you think it flew, and an opened sheet shows what's still "Unexplained". The notebook lists one bag's legs, queries those that don't fit, and says where its trail ends. It doesn't notice a plane that you've skipped, so the deducing is still yours.
+
 A catch at the first search earns three stars. The handbook (`h`) has the handling rules.
 
 | Key | Does |
@@ -20,7 +22,10 @@ A catch at the first search earns three stars. The handbook (`h`) has the handli
 | ← → | pick a date |
 | 1 to 8, 0 | pick an island, or all of them |
 | Enter | open the load sheet |
-| Space | put a pencil mark on a leg |
+| Space | mark a leg for the pencil's bag, or unmark it |
+| b | take the next bag's pencil |
+| t | open or close the notebook. There ↑ ↓ choose a leg, Space rubs it out, and Enter goes to it |
+| f | go to the first departure from the end of that bag's trail |
 | n | go to the next plane to leave |
 | s, w | search a shed, or wait, for an hour. Choose an order, and Enter confirms it |
 | c, h | read the case file, which keeps your searches' reports, or the handbook |
@@ -46,6 +51,12 @@ A catch at the first search earns three stars. The handbook (`h`) has the handli
 - Neither q nor its answer changes the game, and nor does any key while the window counts as too small. Measuring the window is only tested, and so is that the question and the ending really were on the screen.
 - The searches that count as misses are all of your searches but a catch, in order. The case file never reads the trail. What it prints is only tested.
 
+**Your notes.** They're free, as every key but an order's Enter is.
+- A leg's Unexplained and its query, the trail's end and the leg that f picks are the same whatever the closed sheets say. Only Enter at the desk opens a sheet.
+- Given a trail's end, f picks the first listed leg from that island at or after that time, if there is one. When it reports that there's none, the desk and the page stay as they were.
+- If a bag lands, and is left there should its flight go on, a leg that the crew would then send it on gets no `gap`, `too early` or `habit`. A sheet that has the ordinary bags, all of the marked ones and any others gets no `sheet`. That a whole true trail has no queries, and that a wrong one has the right ones, is only tested.
+- Once a case is over, no key changes its tally. Counting it is only tested.
+
 The proofs start where a key reaches the game, and stop at the game's state, so they don't cover what's drawn or how a rule is worded. Nor do they rule out a crash or a hang.
 
 ## What's checked as the game runs
@@ -59,5 +70,6 @@ The proofs start where a key reaches the game, and stop at the game's state, so 
 - That the screen shows every fact that the detective uses, and highlights the order that's chosen.
 - That the clock, the sailing and the hours always show whole, for every level, ship and length of case number.
 - That an hour is only spent on an order that's on the screen, with random keys and resizes. That a page comes back as it was, scrolled as far, after the question or a small window.
+- That no bag's true legs from the start are queried, and that Unexplained is then just the unmarked bags aboard, over whole weeks. Other marks are compared with a model of the queries, and the notebook, the list and the sheet are drawn again with the closed sheets forged.
 - That the routes and the booked figures make sense, and that only the bags in the case file go astray, all before today.
 - The filters, the stars, the telling of the trail and the rest of the screen.
