@@ -1,7 +1,7 @@
 # Notes
 
 ## Open questions
-- **Is a leg `too early` if it leaves in the ten minutes that the bag's plane stands at a middle stop?** No. The bag counts as there from its landing, as "Trail ends" and `f` have it, though it only reaches the shed when that plane leaves. So such a leg, which no bag could take, is only queried for `habit` or `sheet`.
+- **Should `f` pass over a leg whose sheet is still closed?** It doesn't: it stops there, whatever was aboard. The ticket for `f` goes by "what was really aboard", opened or not, but skipping a closed sheet would give away what it says, against rule 10. Every leg that's passed over in the ticket's cases has been opened. To have `f` skip closed sheets too, rule 10 would have to change.
 
 ## Rules that must always hold
 1. The suitcase only moves on a listed flight, and only as the habits that I'm shown allow.
@@ -16,6 +16,7 @@
 10. The notebook, the sum and `f` use only my marks and what I've been shown, never a closed sheet or where a bag really is.
 11. If each bag's marks are its true legs from the start, with none skipped, nothing is queried.
 12. Nothing that I do with the pencils, the notebook or `f` costs time or moves a bag.
+13. If every mark that I've made is right, `f` never passes over a leg that the pencil's bag really flew.
 
 ## Other rules
 - A search looks at the end of its hour. A bag that lands during the hour is found, and one that flies out during the hour is missed.
@@ -41,12 +42,14 @@
 - The case file letters the suitcase A, and the other bags B onward, lightest first. A case starts with A's pencil and no marks. A mark is for one bag, on a leg that's due or flown. The list shows its letter, or `+` for several.
 - An opened sheet's "Unexplained" is what was really aboard, less the booked bags that aren't in the case file, less the bags that are marked on it. It shows their letters, and so does a leg that's due, which has no Unexplained.
 - The notebook lists the pencil's legs by departure. It chooses the first when it opens and at `b`, and the next after one is rubbed out. "Trail ends" is where and when the last of them lands, or with none, the booked first departure.
+- A bag counts as being at an island from its landing, even at a middle stop. So a leg that leaves while its plane stands there isn't `too early`.
 - A leg in the notebook is compared with the one above it, queried or not, and the first with the booked island and departure. It gets the first of these that applies. Skipping a plane that would have taken the bag isn't queried.
   - `gap`: it leaves from another island.
   - `too early`: it leaves before that landing, or that booked departure.
   - `habit`: it takes the bag out of a shed against the crew's habit. The booked first leg and a flight's next leg involve no shed. Two hours count from the landing if that flight ended there, and otherwise from when it left without the bag.
   - `sheet`: its sheet is open, and the two Unexplained figures are neither both zero nor both above zero.
-- `f` goes to the first departure from the trail's end, at or after its time, whatever the crew's habit. If there's none, nothing moves, and the key line says so until the next key, which works as usual.
+- `f` goes to the first departure from the trail's end, at or after its time, that it doesn't pass over. It passes over a leg just when its sheet is open and its Unexplained is no pieces and no kg. Any other remainder stops it, and so does a closed sheet or a leg that's due. The crew's habit plays no part.
+- If `f` has no leg to go to, nothing moves, and the key line says why until the next key, which works as usual: "No later plane could have taken it from Avoa." if it passed over them all, and "No later plane leaves Avoa." if there were none.
 - Going to a leg, by `f` or by Enter in the notebook, shows the desk on it, with its island of departure picked, and its date unless that's on All. It opens no sheet.
 - If A has any marks as the case ends, the ending says how many of the suitcase's legs were pencilled, and how many that it didn't fly. Only legs that have left count. Later marks neither change that tally nor start one.
 - Nothing is saved. A level and a case number always give the same case.
