@@ -36,6 +36,18 @@ pub fn first_departure(known: Records, stop: Stop) -> Size? {
   known.legs.find_where(leg => leg.from == stop.island and leg.departs >= stop.time)
 }
 
+// Returns the first leg to leave the trail's end that isn't known to have had nothing to account
+// for. A closed sheet has no Unexplained, so it's never passed over, which would give it away.
+pub fn leg_to_follow(place: Desk, known: Records) -> Size? {
+  end = trail_end(place, known)
+  for at, leg in known.legs {
+    if leg.from != end.island or leg.departs < end.time { continue }
+    if unexplained(place, known, at) != Load {} { return at }
+  }
+
+  none
+}
+
 // Returns what an opened sheet has beyond the ordinary bags and the ones that are marked on it.
 pub fn unexplained(place: Desk, known: Records, at: Size) -> Load? {
   if not place.opened.has(at) { return none }

@@ -20,12 +20,15 @@ pub type Page =
   | report
   | ending
 
+// Why f had no leg to go to from this island.
+pub type DeadEnd = no_departure(Island) | all_passed_over(Island)
+
 pub type Play {
   pub readonly case: Case,
   pub readonly desk: Desk,
   pub readonly page: Page = :case_file,
-  pub readonly dead_end: Island? = none,  // where the last key found no plane to follow
-  pub readonly tally: Tally? = none,      // of the marks as they were when the case ended
+  pub readonly dead_end: DeadEnd? = none,  // where the last key found no plane to follow
+  pub readonly tally: Tally? = none,       // of the marks as they were when the case ended
 }
   // The ending, which gives the trail away, is only shown once the case is over.
   claim if @page is :ending { @case.game.is_found or @case.game.hours_left == 0 }
@@ -220,10 +223,12 @@ fn Play.choose_row(edit self, row: Int) {
 fn Play.follow(edit self) {
   known = @case.game.records()
   end = notebook.trail_end(@desk, known)
-  if notebook.first_departure(known, end) is some(at) {
+  if notebook.leg_to_follow(@desk, known) is some(at) {
     @go_to_leg(at)
+  } else if notebook.first_departure(known, end) is none {
+    @dead_end = :no_departure(end.island)
   } else {
-    @dead_end = end.island
+    @dead_end = :all_passed_over(end.island)
   }
 }
 

@@ -4,6 +4,7 @@ import extra/tui { Frame }
 import ./app { App }
 import ./clock
 import ./islands { Island }
+import ./levels { Level }
 import ./view
 
 const up = "\x1b[A"
@@ -17,8 +18,8 @@ const win = "{wait}s5\r\r"
 type Player { app: App, session: ui.Session }
 
 // Starts at the desk.
-fn Player.new() -> Player {
-  var player = Player { app: App.new(:chief, 1, 0), session: ui.Session.new((80, 24)) }
+fn Player.new(level: Level = :chief, number: Size = 1) -> Player {
+  var player = Player { app: App.new(level, number, 0), session: ui.Session.new((80, 24)) }
   player.press("\r\r")
   player
 }
@@ -284,11 +285,120 @@ test "f turns to the leg's date, unless that's on All" {
 
 test "with no later plane, f says so until the next key, and moves nothing" {
   var player = Player.new()
-  player.mark(["257 3/3", "457 3/3"])
+  player.mark(["457 3/3"])
+  if each(false, true) { player.mark(["257 3/3"]) }
   player.press(each("", "t{down}"))
   (page, desk) = (player.frame().runs(), copy player.app.play?.desk)
   player.press("f")
   expect player.sees("No later plane leaves Eskay.")
+  expect player.frame().runs()[..23] == page[..23] and player.app.play?.desk == desk
+  player.press("x")
+  expect player.frame().runs() == page
+}
+
+// The suitcase is marked as far as Brill, and the next four sheets from there are open.
+fn player_at_brill() -> Player {
+  var player = Player.new()
+  player.mark(["129 1/3"])
+  for name in ["129 2/3", "155 2/2", "106 1/3", "156 3/3"] { player.open(name) }
+  player
+}
+
+// Marks or unmarks a leg with another bag's pencil, and goes back to A's.
+fn Player.toggle_for(edit self, letter: u8, name: Str) {
+  @visit(name)
+  @press("{"b".repeat(letter - 'A')} {"b".repeat('F' - letter)}")
+  expect @sees("Pencil A")
+}
+
+test "f passes over opened sheets with nothing to account for, and stays where it stops" {
+  var player = player_at_brill()
+  for _ in 0..2 {
+    player.press("f")
+    expect player.is_on("Wed 15:11 106 1/3") and player.filters() == "Wed 9, 2 Brill"
+    expect player.sees("Sat 10:00")
+  }
+
+  player.press(home)
+  for (name, difference) in [("129 2/3", "-1 -27"), ("155 2/2", "-1 -19")] {
+    expect player.frame().text().lines().any(row => row.contains(name) and row.contains(difference))
+  }
+}
+
+test "f goes by every bag's marks as they are now, at the desk and in the notebook" {
+  var player = player_at_brill()
+  keys = each("f", "tf")
+  player.toggle_for('D', "106 1/3")
+  player.press(keys)
+  expect player.is_on("Wed 15:23 156 3/3") and player.sees("Eskay 16:03 ok")
+
+  player.toggle_for('D', "106 1/3")
+  player.press("{home}{keys}")
+  expect player.is_on("Wed 15:11 106 1/3")
+}
+
+test "any remainder stops f, even one that's below zero or has no pieces" {
+  var player = player_at_brill()
+  player.toggle_for('D', "155 2/2")
+  player.press("{home}f")
+  expect player.is_on("155 2/2") and player.sees("Unexplained -1 -19")
+
+  player.toggle_for('D', "155 2/2")
+  player.toggle_for('C', "106 1/3")
+  player.press("{home}f")
+  expect player.is_on("106 1/3") and player.sees("Unexplained 0 +2")
+}
+
+test "f stops at each closed sheet, and passes over it once it's seen to be accounted for" {
+  var player = Player.new()
+  player.mark(["129 1/3"])
+  for name in ["129 2/3", "155 2/2", "106 1/3"] {
+    player.press("ff")
+    expect player.is_on(name) and player.sees("Enter opens the sheet.")
+    player.press("\r")
+  }
+
+  player.press("f")
+  expect player.is_on("106 1/3") and player.sees("Unexplained +1 +19")
+}
+
+test "f passes over the rest of a day, and leaves the trail's end where it was" {
+  var player = Player.new()
+  player.mark(["156 3/3"])
+  for name in ["251 2/3", "157 1/3", "107 1/3"] { player.open(name) }
+  (keys, before, after) = each(("", "Wed 9", "Thu 10"), (left, "All", "All"))
+  player.press(keys)
+  expect player.filters() == "{before}, 0 All"
+  player.press("f")
+  expect player.is_on("Thu 07:53 251 2/3") and player.filters() == "{after}, 5 Eskay"
+  player.press("t")
+  expect player.notes().size == 1 and player.sees("Trail ends at Eskay, Wed 16:03")
+}
+
+test "f stops at a leg that's due" {
+  var player = Player.new()
+  player.mark(["401 1/3"])
+  player.open("401 2/3")
+  player.press("f")
+  expect player.is_on("Sat 11:11 402 3/3") and player.filters() == "Sat 12, 2 Brill"
+  expect player.sees("It hasn't left yet.")
+}
+
+test "f passes over a booked first leg that left its bag behind" {
+  var player = Player.new()
+  for name in ["426 2/2", "357 1/3"] { player.open(name) }
+  player.press("bf")
+  expect player.is_on("Sat 07:42 426 2/2") and player.filters() == "Sat 12, 4 Dunna"
+}
+
+test "when f passes over every later plane, it says so until the next key, and moves nothing" {
+  var player = Player.new(:agent, 22)
+  player.mark(["476 1/1"])
+  player.open("477 1/3")
+  player.press(each("", "t"))
+  (page, desk) = (player.frame().runs(), copy player.app.play?.desk)
+  player.press("f")
+  expect player.sees("No later plane could have taken it from Avoa.")
   expect player.frame().runs()[..23] == page[..23] and player.app.play?.desk == desk
   player.press("x")
   expect player.frame().runs() == page

@@ -158,6 +158,11 @@ fn desk_page(play: Play) {
 }
 
 fn keys_or_dead_end(play: Play, keys: [(Str, Str)]) {
-  island = play.dead_end else return ink.key_line(keys)
-  ui.label(" No later plane leaves {island.title}.", style: ink.bad)
+  dead_end = play.dead_end else return ink.key_line(keys)
+  message = match dead_end {
+    :no_departure(island) => "No later plane leaves {island.title}."
+    :all_passed_over(island) => "No later plane could have taken it from {island.title}."
+  }
+
+  ui.label(" {message}", style: ink.bad)
 }
