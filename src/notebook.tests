@@ -114,7 +114,77 @@ test "any marks get the model's queries, and f's leg is the earliest" (seed: Int
     later = known.legs.filter(leg => leg.from == island and leg.departs >= time)
     followed = first_departure(known, trail_end(place, known))
     expect followed.map(at => known.legs[at].departs) == later.map(leg => leg.departs).min()
+    expect leg_to_follow(place, known) == followed  // Every sheet is closed.
   }
+}
+
+fn all_legs(known: Records) -> List<Size> { List.filled_by(known.legs.size, at => at) }
+
+// Returns the departures from the trail's end, at or after its time.
+fn later_departures(place: Desk, known: Records) -> List<Size> {
+  end = trail_end(place, known)
+  all_legs(known)
+    .filter(at => known.legs[at].from == end.island and known.legs[at].departs >= end.time)
+}
+
+test "with right marks, f never passes over a leg that the bag flew" (seed: Int, level: Level) {
+  set_time_limit(120s)
+  (week, trails) = week_with_trails(seed, level)
+  var rng = random.new(seed)
+  known = Records { ..week, sheets: week.sheets[..week.sheets.size - rng.below(50)] }
+
+  // The marks are right, but they may skip legs, or be on legs that are due.
+  marks =
+    trails.map(legs => legs.first_items(rng.between(0, legs.size)).filter(_ => rng.chance(0.8)))
+  var place = desk_with(known, marks, _ => true)
+  for flown in trails {
+    // It goes on from wherever it stops, by marking the next leg that the bag really flew.
+    while later_departures(place, known).first_where(at => flown.has(at)) is some(next) {
+      expect leg_to_follow(place, known) is some(at) and at <= next
+      place.go_to_leg(known, next)
+      place.toggle_mark(known)
+    }
+
+    place.take_next_pencil(known)
+  }
+}
+
+// The model goes by the bags that really flew, and does no sums on the sheets.
+test "with any marks and open sheets, f stops where the model does" (seed: Int, level: Level) {
+  set_time_limit(120s)
+  (week, trails) = week_with_trails(seed, level)
+  var rng = random.new(seed)
+  known = Records { ..week, sheets: week.sheets[..week.sheets.size - rng.below(50)] }
+  legs = all_legs(known)
+  opened = legs.filter(at => at < known.sheets.size and rng.chance(0.9))
+  marks = trails.map(flown => {
+    until = rng.below(legs.size)
+    legs[..until].filter(at => rng.chance(if flown.has(at) { 0.8 } else { 0.05 }))
+  })
+
+  var place = desk_with(known, marks, at => opened.has(at))
+  for _ in marks {
+    expected = later_departures(place, known).first_where(at => {
+      var aboard = Load {}, marked = Load {}
+      for bag, booking in known.missing() {
+        if trails[bag].has(at) { aboard = aboard.plus(booking.kg) }
+        if marks[bag].has(at) { marked = marked.plus(booking.kg) }
+      }
+
+      not opened.has(at) or aboard != marked
+    })
+
+    expect leg_to_follow(place, known) == expected
+    place.take_next_pencil(known)
+  }
+}
+
+test "f passes over a sheet only if it's open and both figures are zero" {
+  (rest, is_opened) = (Load { pieces: each(-1..=1), kg: each(-1..=1) }, each(false, true))
+  var known = helpers.small_airline_at(12).records
+  known.sheets[0] = Load { pieces: 1 + rest.pieces, kg: 8 + rest.kg }
+  followed = leg_to_follow(desk_with(known, [[], []], _ => is_opened), known)
+  expect followed == if is_opened and rest == Load {} { 7 } else { 0 }
 }
 
 test "a sheet is queried unless both figures are zero, or both are above it" {
