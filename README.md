@@ -14,6 +14,8 @@ It needs a terminal of at least 80 by 24, and asks for more room in a smaller on
 
 Each bag in the case file has a letter and a pencil. Mark the legs that you think it flew, and an opened sheet shows what's still "Unexplained". The notebook lists one bag's legs, queries those that don't fit, and says where its trail ends. It doesn't notice a plane that you've skipped, so the deducing is still yours.
 
+`f` follows on from the trail's end. It passes over a departure whose sheet you've opened, if its Unexplained is no pieces and no kg. It stops at any other remainder, at a sheet that's still closed, and at a plane that's due. If it passes over them all, it says so and stays put.
+
 A catch at the first search earns three stars. The handbook (`h`) has the handling rules.
 
 | Key | Does |
@@ -25,7 +27,7 @@ A catch at the first search earns three stars. The handbook (`h`) has the handli
 | Space | mark a leg for the pencil's bag, or unmark it |
 | b | take the next bag's pencil |
 | t | open or close the notebook. There ↑ ↓ choose a leg, Space rubs it out, and Enter goes to it |
-| f | go to the first departure from the end of that bag's trail |
+| f | go to the first departure from the end of that bag's trail that isn't accounted for |
 | n | go to the next plane to leave |
 | s, w | search a shed, or wait, for an hour. Choose an order, and Enter confirms it |
 | c, h | read the case file, which keeps your searches' reports, or the handbook |

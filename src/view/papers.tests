@@ -17,7 +17,7 @@ test "the handbook shows the entries that are tested here, and no others" {
   expect handbook_entries.map(entry => entry.0).join(" ")
     == "Strays Weight Haste Sheds Sheets Searches Notebook"
 
-  var session = ui.Session.new((80, 30))  // This is tall enough that it needn't scroll.
+  var session = ui.Session.new((80, 33))  // This is tall enough that it needn't scroll.
   screen = session.render((edit provider) => with ui.View = edit provider { _ = handbook() }).text()
   shown = screen.lines().filter(line => line.starts_with("│")).join(" ").replace("│", "")
   expect shown.words().list().join(" ")
@@ -139,6 +139,8 @@ test "the handbook is right about the notebook" {
     "The notebook queries a leg that doesn't fit the one above it,",
     "the crew's habit or a sheet that you've opened.",
     "Skipping a plane that would have taken the bag isn't queried.",
+    "From the trail's end, f passes over each departure whose sheet you've opened,",
+    "if its Unexplained is 0 0. It stops at any other, even one that's closed or due.",
   ])
 
   // The suitcase is marked out of Avoa on 306, though 300 took it from there hours before.
@@ -151,6 +153,18 @@ test "the handbook is right about the notebook" {
   // Only the 15 kg bag was aboard.
   place.open_sheet(known)
   expect notebook.entries(place, known)[0].query == :sheet(Load { pieces: 0, kg: -5 })
+
+  // From Brill, 300 left the suitcase behind, 302 flew empty, and 303 is due at 10:01.
+  morning = small_airline_at(10).records
+  place = Desk.new(clock.today)
+  place.toggle_mark(morning)
+  for at in [1, 3, 4] {
+    expect notebook.leg_to_follow(place, morning) == at
+    place.go_to_leg(morning, at)
+    place.open_sheet(morning)
+  }
+
+  expect notebook.leg_to_follow(place, morning) == 4
 }
 
 // The rest takes a sentence at its word, and tries it on every kind of bag that a plane can meet.
