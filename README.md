@@ -55,7 +55,8 @@ A catch at the first search earns three stars. The handbook (`h`) has the handli
 
 **Your notes.** They're free, as every key but an order's Enter is.
 - A leg's Unexplained and its query, the trail's end and the leg that f picks are the same whatever the closed sheets say. Only Enter at the desk opens a sheet.
-- Given a trail's end, f picks the first listed leg from that island at or after that time, if there is one. When it reports that there's none, the desk and the page stay as they were.
+- Given a trail's end, f picks the first listed leg from that island, at or after that time, that isn't an opened sheet with nothing unexplained. So it never passes over a closed sheet or a leg that's due. When it reports that there's none, the desk and the page stay as they were. Which message it gives, and moving the desk to the leg, are only tested.
+- Nor does f pass over a sheet that has the ordinary bags, all of the marked ones and at least one more. That right marks always leave the pencil's bag as such a one is only tested.
 - If a bag lands, and is left there should its flight go on, a leg that the crew would then send it on gets no `gap`, `too early` or `habit`. A sheet that has the ordinary bags, all of the marked ones and any others gets no `sheet`. That a whole true trail has no queries, and that a wrong one has the right ones, is only tested.
 - Once a case is over, no key changes its tally. Counting it is only tested.
 
@@ -73,5 +74,6 @@ The proofs start where a key reaches the game, and stop at the game's state, so 
 - That the clock, the sailing and the hours always show whole, for every level, ship and length of case number.
 - That an hour is only spent on an order that's on the screen, with random keys and resizes. That a page comes back as it was, scrolled as far, after the question or a small window.
 - That no bag's true legs from the start are queried, and that Unexplained is then just the unmarked bags aboard, over whole weeks. Other marks are compared with a model of the queries, and the notebook, the list and the sheet are drawn again with the closed sheets forged.
+- That with right marks, even ones that skip legs, f never passes over a leg that the bag really flew, over whole weeks. With any marks and any sheets open, it's compared with a model that goes by the bags that were aboard.
 - That the routes and the booked figures make sense, and that only the bags in the case file go astray, all before today.
 - The filters, the stars, the telling of the trail and the rest of the screen.

@@ -39,6 +39,21 @@ pub fn first_departure(known: Records, stop: Stop) -> Size? {
 // Returns the first leg to leave the trail's end that isn't known to have had nothing to account
 // for. A closed sheet has no Unexplained, so it's never passed over, which would give it away.
 pub fn leg_to_follow(place: Desk, known: Records) -> Size? {
+  spec stop = trail_end(place, known)
+  claim if result is some(at) {
+    known.legs.get(at) is some(leg)
+      and leg.from == stop.island
+      and leg.departs >= stop.time
+      and unexplained(place, known, at) != Load {}
+  }
+
+  // An earlier departure has left, its sheet is open, and nothing on it is unexplained.
+  claim every at, leg in known.legs {
+    if leg.from == stop.island and leg.departs >= stop.time and at < (result else known.legs.size) {
+      at < known.sheets.size and place.opened.has(at) and unexplained(place, known, at) == Load {}
+    }
+  }
+
   end = trail_end(place, known)
   for at, leg in known.legs {
     if leg.from != end.island or leg.departs < end.time { continue }
@@ -120,6 +135,9 @@ pub proof fn closed_sheets_are_ignored(
   claim trail_end(place, known) == trail_end(place, forged)
   claim first_departure(known, trail_end(place, known))
     == first_departure(forged, trail_end(place, forged))
+  claim if leg_to_follow(place, known) returns real and leg_to_follow(place, forged) returns other {
+    real == other
+  }
 }
 
 // A bag lands, and is left there if its flight goes on. No leg that the crew would then really send
@@ -147,6 +165,23 @@ pub proof fn true_sheets_pass(place: Desk, known: Records, at: Size, others: [Kg
         and known.sheets[at].kg
           == ordinary.kg + marked.sum(bag => known.missing()[bag].kg) + others.sum() {
       sheet_query(place, known, at) is none
+    }
+  }
+}
+
+// A leg from the trail's end had the ordinary bags, all of the marked ones, and at least one other,
+// such as the pencil's own. Then f stops there or sooner.
+pub proof fn unmarked_bags_stop_f(place: Desk, known: Records, at: Size, others: [Kg]) {
+  require at < known.sheets.size <= known.legs.size, not others.is_empty()
+
+  claim if known.ordinary_load(known.legs[at]) returns ordinary
+      and place.marked_bags(known, at) returns marked
+      and trail_end(place, known) returns end
+      and leg_to_follow(place, known) returns followed {
+    if known.legs[at].from == end.island
+        and known.legs[at].departs >= end.time
+        and known.sheets[at].pieces == ordinary.pieces + marked.size + others.size {
+      followed is some(first) and first <= at
     }
   }
 }
