@@ -102,7 +102,7 @@ const handbook_entries = [
   ),
   (
     "Notebook",
-    "Unexplained is what was aboard, less the booked bags that aren't in the case file, less the bags that you marked. The notebook queries a leg that doesn't fit the one above it, the crew's habit or a sheet that you've opened. Skipping a plane that would have taken the bag isn't queried. From the trail's end, f passes over each departure whose sheet you've opened, if its Unexplained is 0 0. It stops at any other, even one that's closed or due.",
+    "Unexplained is what was aboard, less the booked bags that aren't in the case file, less the bags that you marked. The notebook queries a leg that doesn't fit the one above it, the crew's habit or a sheet that you've opened. Skipping a plane that would have taken the bag isn't queried. From the trail's end, f passes over each departure whose sheet you've opened, if no pieces or kg are unexplained. It stops at any other, even if it's closed or due.",
   ),
 ]
 

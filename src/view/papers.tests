@@ -140,7 +140,7 @@ test "the handbook is right about the notebook" {
     "the crew's habit or a sheet that you've opened.",
     "Skipping a plane that would have taken the bag isn't queried.",
     "From the trail's end, f passes over each departure whose sheet you've opened,",
-    "if its Unexplained is 0 0. It stops at any other, even one that's closed or due.",
+    "if no pieces or kg are unexplained. It stops at any other, even if it's closed or due.",
   ])
 
   // The suitcase is marked out of Avoa on 306, though 300 took it from there hours before.
