@@ -40,7 +40,7 @@ A catch at the first search earns three stars. The handbook (`h`) has the handli
 - An overweight plane leaves strays first, and the heaviest first, until it fits and no further.
 - A bag that's left behind or unloaded early reaches the shed as that plane leaves, and is then a stray. One that never left the shed keeps its arrival time.
 - A leg has a load sheet just when its plane has left. The sheet has the count and weight of exactly the bags that the leg moved, and is never rewritten.
-- The trail has just the departures that touched the suitcase, and isn't given out until the case is over. Drawing a page never runs the airline's clock, even on a copy.
+- The suitcase's true trail has just the departures that carried it, left it behind or unloaded it. It isn't given out until the case is over. Drawing a page never runs the airline's clock, even to look ahead.
 
 **Your hours.**
 - Within a case, no key changes the clock or the bags except the Enter that confirms a search or a wait. That carries out the chosen order, once. It takes exactly one hour, and the clock never passes the sailing.
@@ -49,18 +49,20 @@ A catch at the first search earns three stars. The handbook (`h`) has the handli
 - A search finds the suitcase just when it's in that shed as the hour ends, and reports the weights of the other bags there.
 
 **Your case.**
-- Until a case has come to its ending, the only key that puts it away or quits is a y that answers q's question. Ctrl-C is outside the proofs, and never asks.
-- Neither q nor its answer changes the game, and nor does any key while the window counts as too small. Measuring the window is only tested, and so is that the question and the ending really were on the screen.
-- The searches that count as misses are all of your searches but a catch, in order. The case file never reads the trail. What it prints is only tested.
+- Until a case reaches its ending, the only key that puts it away or quits is a y that answers q's question. Ctrl-C is outside the proofs, and never asks.
+- Neither q nor its answer changes the game, and nor does any key while the window counts as too small. Measuring the window is only tested.
+- Every search but a catch is kept as a miss, in order, for the case file. The case file never reads the true trail.
 
-**Your notes.** They're free, as every key but an order's Enter is.
-- A leg's Unexplained and its query, the trail's end and the leg that f picks are the same whatever the closed sheets say. Only Enter at the desk opens a sheet.
-- Given a trail's end, f picks the first listed leg from that island, at or after that time, that isn't an opened sheet with nothing unexplained. So it never passes over a closed sheet or a leg that's due. When it reports that there's none, the desk and the page stay as they were. Which message it gives, and moving the desk to the leg, are only tested.
-- Nor does f pass over a sheet that has the ordinary bags, all of the marked ones and at least one more. That right marks always leave the pencil's bag as such a one is only tested.
-- If a bag lands, and is left there should its flight go on, a leg that the crew would then send it on gets no `gap`, `too early` or `habit`. A sheet that has the ordinary bags, all of the marked ones and any others gets no `sheet`. That a whole true trail has no queries, and that a wrong one has the right ones, is only tested.
+**Your notes.**
+- Closed sheets give nothing away. Whatever they say, you get the same Unexplained, the same queries, the same trail's end and the same leg from f. Only Enter at the desk opens a sheet.
+- f picks the first departure from the trail's end, at or after its time, that isn't an opened sheet with nothing unexplained. So it never passes over a closed sheet or a leg that's due. If it says that there's none, nothing moves.
+- f never passes over a sheet that has more pieces than you've accounted for. That this keeps it from missing your bag, when your marks are right, is only tested.
+- When a stray really goes from one leg into a shed and out on another, that step gets no `gap`, `too early` or `habit`. A sheet that has every bag that you've accounted for gets no `sheet`. That a whole true trail has no queries, and that a wrong one has the right ones, is only tested.
 - Once a case is over, no key changes its tally. Counting it is only tested.
 
-The proofs start where a key reaches the game, and stop at the game's state, so they don't cover what's drawn or how a rule is worded. Nor do they rule out a crash or a hang.
+You've accounted for the bags that you marked on a leg, and for its booked bags that aren't in the case file. Adding those up, working out Unexplained, finding the trail's end and pairing each marked leg with the one above it are only tested. It's also only tested that pressing f takes you to the leg that it picked, or gives the right message.
+
+**Where the proofs stop.** They start where a key reaches the game, and stop at the game's state. So they don't cover what's drawn or how a rule is worded, and they don't rule out a crash or a hang. Nor do they show that you saw the orders, q's question or the ending before your next key acted on it. That's only tested, one key at a time, and keys that arrive together can get past a page before it's drawn (see REVIEWS.md).
 
 ## What's checked as the game runs
 - On every deal, a built-in detective plays the case with only the player's records. The case is thrown away unless it wins at its first search, with two hours to spare for a Trainee and one for an Agent, and unless the suitcase flies both in the first hour and in a later one. It's proved that no case that falls short of this gets through.
@@ -72,7 +74,7 @@ The proofs start where a key reaches the game, and stop at the game's state, so 
 - That the words match the rules. Each habit is tried against its wording, and each entry of the handbook is quoted beside examples of the game doing what it says. Its words on haste and sheds are tried on every kind of bag, and a sheet's difference and room for strays are compared with what was aboard over whole weeks.
 - That the screen shows every fact that the detective uses, and highlights the order that's chosen.
 - That the clock, the sailing and the hours always show whole, for every level, ship and length of case number.
-- That an hour is only spent on an order that's on the screen, with random keys and resizes. That a page comes back as it was, scrolled as far, after the question or a small window.
+- That an hour is only spent on an order that's on the screen, with resizes and random keys, sent one at a time. That a page comes back as it was, scrolled as far, after the question or a small window.
 - That no bag's true legs from the start are queried, and that Unexplained is then just the unmarked bags aboard, over whole weeks. Other marks are compared with a model of the queries, and the notebook, the list and the sheet are drawn again with the closed sheets forged.
 - That with right marks, even ones that skip legs, f never passes over a leg that the bag really flew, over whole weeks. With any marks and any sheets open, it's compared with a model that goes by the bags that were aboard.
 - That the routes and the booked figures make sense, and that only the bags in the case file go astray, all before today.
