@@ -20,3 +20,26 @@ One small bug, and nothing wrong in the bags, the sheets, the searches or the no
 - Dealt cases 0 to 24,000 at each level. The detective and test/reader.stet won them all at the first search. The slowest deal took 0.4 s.
 - Windows from 1 by 1 to 1000 by 500, and resizing on a scrolled page and over the orders. Modified keys, a paste, a mouse report and bad UTF-8, in a small window and at the question. `q` during a replay, Ctrl-C, Ctrl-Z and `fg`, a closed terminal, no terminal, and bad arguments.
 - Marking all 240 legs of a Chief case in one burst of keys, marking twice, and going back to the records after the ending.
+
+## 2027-01-08, a second review, of commit 446c4b7
+No new bug. This one looked where the first didn't: at misses and lost cases, rare stories, other terminals and long sittings.
+
+### Bugs
+Bug 1 above is still open, and **one key press is enough for it**, with no slow link.
+- Input: play Agent case 2027 as above. While the winning search's replay runs, press Alt-n or Alt-q, which a terminal sends as Esc and the letter.
+- Right answer: the ending is shown before the case is put away, and until then `q` asks (rule 8).
+- What it did: Alt-n went to the title screen, and Alt-q exited with 0 and no question. The ending was never written to the terminal, three times out of three for each.
+
+### For the owner to decide
+- **Should a suitcase be able to catch up with its own flight?** In Trainee case 2395, the case file says that it was checked in for flight 380 to Gullo, and "It never arrived." It's left at Dunna, overtakes 380 on 355, and lands at Gullo on 380 3/3, on time. That leg's sheet is "ok", and the ending says "Flew on 380, Fenn → Gullo". It follows the handbook, since it goes to the shed as a stray, but the story reads wrongly. This happens in 8 of the 7,500 cases that I swept, such as Agent 629 and Chief 106.
+- **Should the handbook say which of two equal bags an overweight plane leaves?** The claims leave it open, and the spec says that the bag moves only by the habits shown. In Chief case 63, Sat 11:57's 429 2/2 has room for one 15 kg stray, takes the twin and leaves the suitcase. Nothing on the screen tells which flew, until the ending. I found such a sheet in 16 of 2,500 Chief cases, always after the hour in which the detective wins. So it only affects a player who has let that chance go.
+- **Should `n` stop at an arrival?** README.md says that it goes to "the next plane to leave". With an island picked, as it always is after `f`, it goes to the next row of either kind. In Chief case 1, `2` and `n` select Sat 10:41's 402 2/3, which leaves Avoa and not Brill.
+
+### What I tried
+- Played 36 cases in the built program, 12 at each level, 121 times in all, with 302 searches that missed. Each was lost once, and caught in each hour that its ending's trail put the suitcase in a shed. The hits and misses, the stars, the countdown, the ending's list of searches and the case file's "Your searches" were all right.
+- The ticket's seven cases, in the built program. `f` went to the leg or gave the message that each asks for. Its message outlasts `q` and the answer, which fits a page coming back as it was.
+- Swept cases 1 to 2,500 at each level for odd stories. Every missing bag shows on at least one sheet of its own flight.
+- The handbook and the case file at 144 sizes, for the scroll hint and the last line, and the desk's chart at 88 sizes, for all eight names.
+- NO_COLOR, LANG=C, and TERM unset or set to dumb, linux or vt100, where the chosen order is still highlighted. Other terminals' codes for the arrows, Home, End and the keypad's Enter.
+- SIGTERM, SIGINT, SIGHUP and SIGQUIT during a replay, which each put the terminal back.
+- 150 cases in one sitting. No searches, pencil or scrolling carried over, memory stayed under 4 MB, and the idle game used no processor time.
