@@ -1,6 +1,8 @@
 // The ending has to be on the screen for a second before a key can take it away.
+import random
 import extra/term_ui as ui
 import ./app { App }
+import ./helpers { small_case }
 import ./levels { Level }
 import ./view
 
@@ -111,4 +113,59 @@ test "time under the small window's notice doesn't count, after a replay that ra
   player.wait(100ms)
   player.send("n")
   expect player.sees(won)
+}
+
+fn Player.sees_ending(self) -> Bool { @sees("Where it went") and not @sees(asks) }
+
+const stray_keys = ["\r", esc, esc, "n", "n", "n", "q", "q", "s", "x", "\x1b[B"]
+const sizes = [(80, 24), (80, 24), (100, 30), (79, 24), (80, 23)]
+
+// This times the ending by the frames that were drawn, and not by the game's own count.
+test "however keys arrive, the ending gets its second, and then lets go" (seed: Int) {
+  set_time_limit(120s)
+  var rng = random.new(seed)
+  var player = Player { app: App.new(:trainee, 1, 0), session: ui.Session.new((80, 24)) }
+  player.app.open(small_case())
+  player.send(if rng.chance(0.5) { "\rs5\r" } else { "\rw\r\r\rw\r\r\rw\r" })
+  player.wait(rng.below(61) * 40ms)  // The replay may be about to run out.
+
+  // The game can't be sure of the time while it's busy, or of a frame's first millisecond.
+  var shown = 0s, surely_shown = 0s, is_asked = false
+  while shown < 1s {
+    was_up = player.sees_ending()
+    match rng.below(5) {
+      0 => player.resize(sizes[rng.below(sizes.size)])
+      1 | 2 => {
+        keys = List.filled_by(rng.between(1, 4), _ => stray_keys[rng.below(stray_keys.size)])
+        for key in keys { is_asked = key == "q" and not is_asked }
+        player.send(keys.join(""))
+        expect player.sees(asks) == is_asked
+
+        // Keys can be slow to handle, and the frame before them stays up until they're done.
+        lag = if rng.chance(0.2) { rng.below(1200) * 1ms } else { 0s }
+        player.session.advance(lag)
+        if was_up { shown += lag }
+      }
+      else => {
+        pause = if was_up { rng.between(1, 250) * 1ms } else { 40ms }
+        player.wait(pause)
+        if was_up {
+          (shown, surely_shown) = (shown + pause, surely_shown + pause - 1ms)
+        }
+      }
+    }
+
+    expect not player.session.has_quit() and player.app.play?.page is some(:passing(_, _) | :ending)
+  }
+
+  player.resize((80, 24))
+  if is_asked { player.send("x") }
+  player.wait(max(1s - surely_shown, 0s) + 1ms)
+  match rng.below(3) {
+    0 => player.send("q")
+    1 => player.send("n")
+    else => player.send("{esc}sn")
+  }
+
+  expect player.session.has_quit() or player.sees(title)
 }
