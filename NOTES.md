@@ -11,7 +11,7 @@
 5. A search finds the suitcase if it's in that shed when the hour ends, and never otherwise.
 6. I can't see a load sheet before its plane has left.
 7. An hour is only spent by Enter on an order that I chose and can see.
-8. Until I've seen its ending, no letter key ends my case unless I've been asked and said yes.
+8. However my keys arrive, none puts my case away or quits before its ending has been shown, except Ctrl-C, or a `y` that answers the question.
 9. The case file tells me just what my searches reported, and nothing more about where a bag is.
 10. The notebook, the sum and `f` use only my marks and what I've been shown, never a closed sheet or where a bag really is.
 11. If each bag's marks are its true legs from the start, with none skipped, nothing is queried.
@@ -35,6 +35,7 @@
 - An island's filter shows both its departures and, dimmed, its arrivals.
 - The clock, the sailing and every hour's square always show whole, with a space before the clock. A case number that has no room is shortened with `…`.
 - The case file ends with "Your searches": a line for each search that missed, oldest first, with the time that it ended and the words of its report. It starts with the first miss. Waits aren't listed, and a miss in the last hour is. When the case file or the handbook has to scroll, its key line says how.
+- An ending, won or lost, has been shown once it has been on the screen for one second in all, whether its replay was skipped or ran out. Time under q's question or the small window's notice doesn't count, and nor does time away by Ctrl-Z. Until then, `n` and Esc do nothing there, and aren't kept for later. A second visit has no wait.
 - From the opening of a case until its ending has been shown, q asks first. The question gives the level and the whole case number, and says that the pencil marks will be lost. `y` quits with exit code 0, and any other key only puts the question away. Ctrl-C and signals never ask.
 - With an island picked, s offers to search it. With none, the orders open with nothing chosen and say to choose one. Enter then does nothing, ↓ chooses Avoa and ↑ the wait. The desk's key line shows `w wait` while the case is open.
 - Under 80 columns or 24 rows, there's only a notice of the size that's needed and the size that there is, wrapped to fit. No key reaches the game, though q and Ctrl-C work. Once there's room, the player is back where they were.

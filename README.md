@@ -18,6 +18,8 @@ Each bag in the case file has a letter and a pencil. Mark the legs that you thin
 
 A catch at the first search earns three stars. The handbook (`h`) has the handling rules.
 
+The ending stays until it has been on the screen for one second in all. Until then `n` and Esc do nothing, and `q` asks first. A key that's held for longer than that second will still act.
+
 | Key | Does |
 |-|-|
 | ↑ ↓, Page Up, Page Down, Home, End | move through the flights |
@@ -31,7 +33,7 @@ A catch at the first search earns three stars. The handbook (`h`) has the handli
 | n | go to the next plane to leave |
 | s, w | search a shed, or wait, for an hour. Choose an order, and Enter confirms it |
 | c, h | read the case file, which keeps your searches' reports, or the handbook |
-| q | quit. In the middle of a case it asks first, and y confirms |
+| q | quit. Until a case's ending has been shown it asks first, and y confirms |
 
 ## What's proved
 **The bags.** These hold for the whole week, from check-in to the present.
@@ -49,7 +51,8 @@ A catch at the first search earns three stars. The handbook (`h`) has the handli
 - A search finds the suitcase just when it's in that shed as the hour ends, and reports the weights of the other bags there.
 
 **Your case.**
-- Until a case reaches its ending, the only key that puts it away or quits is a y that answers q's question. Ctrl-C is outside the proofs, and never asks.
+- Until the game has counted a second at a case's ending, the only key that puts the case away or quits is a y that answers q's question, and no key leaves the ending. Ctrl-C is outside the proofs, and never asks.
+- No key adds to that count. It only grows at the ending, and it's stopped whenever the game finds the question up or the window too small. That it matches the time that the ending was really on the screen is only tested.
 - Neither q nor its answer changes the game, and nor does any key while the window counts as too small. Measuring the window is only tested.
 - Every search but a catch is kept as a miss, in order, for the case file. The case file never reads the true trail.
 
@@ -62,7 +65,7 @@ A catch at the first search earns three stars. The handbook (`h`) has the handli
 
 You've accounted for the bags that you marked on a leg, and for its booked bags that aren't in the case file. Adding those up, working out Unexplained, finding the trail's end and pairing each marked leg with the one above it are only tested. It's also only tested that pressing f takes you to the leg that it picked, or gives the right message.
 
-**Where the proofs stop.** They start where a key reaches the game, and stop at the game's state. So they don't cover what's drawn or how a rule is worded, and they don't rule out a crash or a hang. Nor do they show that you saw the orders, q's question or the ending before your next key acted on it. That's only tested, one key at a time, and keys that arrive together can get past a page before it's drawn (see REVIEWS.md).
+**Where the proofs stop.** They start where a key reaches the game, and stop at the game's state. So they don't cover what's drawn or how a rule is worded, and they don't rule out a crash or a hang. Nor do they show that a page was drawn before your next key acted on it.
 
 ## What's checked as the game runs
 - On every deal, a built-in detective plays the case with only the player's records. The case is thrown away unless it wins at its first search, with two hours to spare for a Trainee and one for an Agent, and unless the suitcase flies both in the first hour and in a later one. It's proved that no case that falls short of this gets through.
@@ -75,6 +78,7 @@ You've accounted for the bags that you marked on a leg, and for its booked bags 
 - That the screen shows every fact that the detective uses, and highlights the order that's chosen.
 - That the clock, the sailing and the hours always show whole, for every level, ship and length of case number.
 - That an hour is only spent on an order that's on the screen, with resizes and random keys, sent one at a time. That a page comes back as it was, scrolled as far, after the question or a small window.
+- That the ending is on the screen for its second, and then lets go, with random bursts of keys, pauses and resizes.
 - That no bag's true legs from the start are queried, and that Unexplained is then just the unmarked bags aboard, over whole weeks. Other marks are compared with a model of the queries, and the notebook, the list and the sheet are drawn again with the closed sheets forged.
 - That with right marks, even ones that skip legs, f never passes over a leg that the bag really flew, over whole weeks. With any marks and any sheets open, it's compared with a model that goes by the bags that were aboard.
 - That the routes and the booked figures make sense, and that only the bags in the case file go astray, all before today.

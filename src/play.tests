@@ -27,7 +27,8 @@ test "Enter carries out the order that's chosen" {
 }
 
 test "the records can be read after the ending, but no more orders given" {
-  ended = [Key.char('s'), :char('5'), :enter, :enter]
-  expect after_keys(ended + [Key.escape]).page is :desk
-  expect after_keys(ended + [Key.escape, :char(each('w', 's'))]).page is :ending
+  var ended = after_keys([:char('s'), :char('5'), :enter, :enter])
+  ended.add_ending_time(1s)
+  expect ended.after(:escape).page is :desk
+  expect ended.after(:escape).after(:char(each('w', 's'))).page is :ending
 }

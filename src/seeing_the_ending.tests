@@ -115,6 +115,24 @@ test "time under the small window's notice doesn't count, after a replay that ra
   expect player.sees(won)
 }
 
+test "the ending needs one second in all, in every case" {
+  var player = winning_replay()
+  for _ in 0..2 {
+    player.send("\r")
+    player.wait(600ms)
+    player.send("q")
+    player.wait(5s)
+    player.send("x")
+    player.wait(399ms)
+    player.send("n")
+    expect player.sees_ending()
+    player.wait(3ms)
+    player.send("n")
+    expect player.sees(title)
+    player.send("\r\rw\r\r\rw\r\r\rw\r\r\rw\r")
+  }
+}
+
 fn Player.sees_ending(self) -> Bool { @sees("Where it went") and not @sees(asks) }
 
 const stray_keys = ["\r", esc, esc, "n", "n", "n", "q", "q", "s", "x", "\x1b[B"]

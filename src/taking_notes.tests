@@ -34,6 +34,14 @@ fn Player.press(edit self, keys: Str) {
   expect not @frame().text().contains("…")  // Nothing is ever cut short.
 }
 
+// Gives the ending the second that it needs, before any key will leave it.
+fn Player.read_ending(edit self) {
+  for time in [1ms, 1s] {
+    @session.advance(time)
+    _ = @frame()
+  }
+}
+
 // The screen's columns count as one space apart, and its lines as running on.
 fn Player.sees(edit self, words: Str) -> Bool {
   @frame().text().replace("│", " ").words().list().join(" ").contains(words)
@@ -441,6 +449,7 @@ test "the tally counts A's legs that have left, and is fixed when the case ends"
   tally = "You pencilled 2 of its 14 legs, and 1 that it didn't fly."
   player.press("t{win}")
   expect player.sees("★★★") and player.sees(tally)
+  player.read_ending()
   player.press("\x1bbb")
   player.mark(["251 2/3"])
   player.press("t")
@@ -453,6 +462,7 @@ test "there's no tally unless A had marks as the case ended" {
   var player = Player.new()
   player.press("b bbbb{win}")
   expect player.sees("★★★") and not player.sees("pencilled")
+  player.read_ending()
   player.press("\x1b s")
   expect player.sees("★★★") and not player.sees("pencilled")
 }
@@ -467,7 +477,9 @@ test "a case that's lost has a tally too, even if A's only mark hasn't left" {
 
 test "a new case starts blank, with A's pencil" {
   var player = Player.new()
-  player.press(" b {win}n\r\rt")
+  player.press(" b {win}")
+  player.read_ending()
+  player.press("n\r\rt")
   for letter in ["A", "B"] {
     expect player.sees("Pencil {letter}") and player.notes().is_empty()
     player.press("b")

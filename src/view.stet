@@ -29,8 +29,13 @@ pub fn show(edit app: App) {
   claim never uses App.press except [take_key]
   claim never uses ui.quit except [take_key]
 
+  // Nothing times the ending, except as `watch_ending` claims.
+  claim never uses App.time_ending except [watch_ending]
+  claim never uses Play.add_ending_time except [watch_ending]
+
   ui.with_size((columns, rows) => {
     has_room = window.has_room(columns, rows)
+    watch_ending(edit app, has_room)
     ui.intercept_keys(event => take_key(edit app, event, has_room))
 
     // A replay waits while it's covered, so that it can't lead to an ending that isn't seen.
@@ -53,6 +58,20 @@ pub fn show(edit app: App) {
 }
 
 fn is_covered(app: App, has_room: Bool) -> Bool { app.is_asking or not has_room }
+
+// Runs the ending's clock while it's on the screen. This has to come before the keys.
+fn watch_ending(edit app: App, has_room: Bool) {
+  claim if app.ending_timed_at is not none {
+    app.play?.page is some(:ending) and has_room and not app.is_asking
+  }
+
+  // Keys that arrive together are all handled before a frame is drawn, however long that takes. A
+  // timer only fires after that frame, so it's a timer that starts the clock.
+  is_in_view = app.play?.page is some(:ending)
+    and not is_covered(app, has_room)
+    and (app.ending_timed_at is not none or ui.every("ending drawn", 1ms))
+  app.time_ending(ui.elapsed(), is_in_view)
+}
 
 // Returns false if the widgets and the event loop should see this event too.
 fn take_key(edit app: App, event: Event, has_room: Bool) -> Bool {

@@ -39,6 +39,22 @@ fn screen_after(keys: Str) -> Text {
   screen_of(edit app, edit session, "\r{keys}")
 }
 
+// Gives the ending the second that it needs, before any key will leave it.
+fn read_ending(edit app: App, edit session: ui.Session) {
+  for time in [1ms, 1s] {
+    session.advance(time)
+    _ = screen_of(edit app, edit session, "")
+  }
+}
+
+// The keys are typed once the small case has been won, and its ending read.
+fn screen_after_ending(keys: Str) -> Text {
+  var app = small_app(), session = ui.Session.new((80, 24))
+  _ = screen_of(edit app, edit session, "\rs5{go}")
+  read_ending(edit app, edit session)
+  screen_of(edit app, edit session, keys)
+}
+
 // The desk of Chief case 1, at ten o'clock.
 fn chief_desk() -> (App, ui.Session) {
   var app = App.new(:chief, 1, 0), session = ui.Session.new((80, 24))
@@ -210,7 +226,7 @@ test "s offers the island that's picked, and w or ↑ a wait" {
 test "the desk's key line offers a wait until the case is over" {
   expect screen_after("").lines()[23]
     == " Enter open  Space mark  n now  s search  w wait  c case  h handbook  q quit"
-  expect screen_after("s5{go}\x1b").lines()[23]
+  expect screen_after_ending("\x1b").lines()[23]
     == " Enter open  Space mark  n now  s ending  c case  h handbook  q quit"
 }
 
@@ -312,6 +328,7 @@ test "a wait and a catch aren't among the searches" {
   expect not screen_of(edit app, edit session, "w{go}\rc\x1b[F").contains("Your searches")
   ending = screen_of(edit app, edit session, "\rs5{go}")
   expect ending.contains("Sat 12:00") and ending.contains("★★★")
+  read_ending(edit app, edit session)
   _ = screen_of(edit app, edit session, "\x1b")
   file = screen_of(edit app, edit session, "c\x1b[F")
   expect file.contains("Case file") and not file.contains("Your searches")
@@ -346,6 +363,7 @@ test "whatever is ordered, the case file only gains the reports of the searches 
       expected.push("{ended} {report}")
     }
 
+    if is_found or ended == "15:00" { read_ending(edit app, edit session) }
     _ = screen_of(edit app, edit session, "\x1b")
     expect paper_rows(screen_of(edit app, edit session, "c")) == expected
     if is_found { return }
@@ -445,13 +463,17 @@ test "the last replay waits behind the question, so the ending isn't missed" {
 test "q quits at once on the title screen, and once the ending has been shown" {
   var (app, session) = chief_desk()
   _ = screen_of(edit app, edit session, each("w{go}\rs5{go}", "w{go}\rw{go}\rw{go}"))
+  read_ending(edit app, edit session)
   _ = screen_of(edit app, edit session, each("", "\x1b", "n"))
   expect not session.has_quit()
   _ = screen_of(edit app, edit session, "q")
   expect session.has_quit()
 }
 
-test "q asks again in the next case" { expect screen_after("s5{go}n\rq").contains(asks) }
+test "q asks again in the next case" {
+  screen = screen_after_ending("n\rq")
+  expect screen.contains("Case file") and screen.contains(asks)
+}
 
 fn notice_for(columns: Int, rows: Int) -> Text {
   "Needs a window of 80 by 24. This one is {columns} by {rows}."
@@ -600,7 +622,7 @@ const all_keys = single_keys[..] + ["s5\r", "w\r", "w\r\r\r"]
 test "any keys can be drawn at any size" (choices: List<u8>, columns: u8, rows: u8) {
   var app = small_app(), session = ui.Session.new((columns, rows % 64))
   for choice in choices.first_items(40) {
-    session.advance(40ms)
+    session.advance(if app.play?.page is some(:ending) { 1s } else { 40ms })
     _ = screen_of(edit app, edit session, all_keys[choice % all_keys.size])
     if app.play is some(play) { expect play.shown_time() <= play.case.game.sails }
   }
@@ -642,6 +664,6 @@ test "no slip spends an hour or ends a case behind the player's back" (seed: Int
     }
 
     has_seen_ending = has_seen_ending or after.contains("Where it went")
-    session.advance(40ms)
+    session.advance(if has_seen_ending { 500ms } else { 40ms })
   }
 }

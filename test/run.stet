@@ -14,7 +14,7 @@ const steps = [
   ("q", "Quit Agent case 2027?"),
   ("\rt0s\r", "Choose one of these orders."),
   ("w\r", "The ship sails in 3 hours"),
-  ("\rs5\r", "Found at the first search!"),
+  ("\rs5\r\x1bnn", "Found at the first search!"),      // Each n is too soon to put the case away.
   ("", "0 of its 8 legs, and 1 that it didn't fly."),  // Its booked first leg left it behind.
 ]
 
@@ -45,6 +45,7 @@ fn main() {
     wait_for(terminal, edit screen, expected)
   }
 
+  _ = tasks.sleep(3s)  // Until the ending has been up for a second, q would ask.
   terminal.add("q".bytes)
 
   // Read to the end, since it can't end while the terminal's buffer is full.
