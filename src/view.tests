@@ -288,6 +288,23 @@ test "the case file has the missing bags, and every crew's habits" {
   expect screen.contains("8 Hask on the very next plane out")
 }
 
+test "the case file is true of a suitcase that catches up with its own flight" {
+  (level, number) = each((Level.trainee, 2395), (Level.agent, 629), (Level.chief, 106))
+  var app = App.new(level, number, 0), session = ui.Session.new((80, 24))
+  screen = screen_of(edit app, edit session, "\r")
+  expect paper_rows(screen).join(" ").contains("It went astray.") and not screen.contains("scroll")
+}
+
+test "such a suitcase is on its own flight's sheet, and in the ending" {
+  var app = App.new(:trainee, 2395, 0), session = ui.Session.new((80, 24))
+  known = cases.deal(:trainee, 2395).game.records()
+  row = known.legs.count(leg => leg.departs < clock.Day.friday.at(17) + 9)
+  sheet = squeezed(screen_of(edit app, edit session, "\r\r{down.repeat(row)}\r"))
+  expect sheet.contains("Fri 17:09 380 3/3") and sheet.contains("Really aboard 8 89")
+  expect screen_of(edit app, edit session, "w{go}\r".repeat(5))
+    .contains("Flew on 380, Fenn → Gullo, landing at 17:29.")
+}
+
 test "the header has every other stray's weight, and the case file points out a twin" {
   var app = App.new(:chief, 5, 0), session = ui.Session.new((80, 24))
   known = cases.deal(:chief, 5).game.records()
