@@ -109,6 +109,13 @@ pub fn fly(edit bags: [Bag], leg: Leg, crew: Crew, mistaken: [Size]) -> (Load, L
   claim no_bag_jumps(leg, old bags, bags)
   claim follows_handbook(leg, crew, old bags, result.1, bags)
 
+  // A stray stays a stray, whatever the flight or the island, so its owner never collects it.
+  claim every i in 0..bags.size {
+    if (old bags)[i].is_stray {
+      bags[i].is_stray and (bags[i].spot is not :collected or (old bags)[i].spot is :collected)
+    }
+  }
+
   fates = load(bags, leg, crew, mistaken)
   sheet = weigh(bags, fates)
   for i, fate in fates { bags[i] = bags[i].after(leg, fate) }

@@ -1,6 +1,9 @@
 // Each entry of the handbook is quoted in full, beside examples of the game doing what it says.
+import random
+import /src/airline { Airline }
 import /src/desk { Desk }
 import /src/detective
+import /src/draft
 import /src/game { Game }
 import /src/habits { Crew }
 import /src/handling { Bag, Fate, Tag }
@@ -232,3 +235,48 @@ test "every sheet's difference means what the handbook says" (seed: Int, level: 
 }
 
 fn load_of(bags: [Bag]) -> Load { Load { pieces: bags.size, kg: bags.sum(bag => bag.kg) } }
+
+// Says whether these words are true of the suitcase, in the week so far.
+fn is_true_of(verdict: Str, week: Airline) -> Bool {
+  booked_to = week.records.suitcase.to
+  match verdict {
+    "It never arrived." =>
+      not week.trail.any(step => step.fate is :carried and step.leg.to == booked_to)
+    "It went astray." => week.suitcase().is_stray
+    else => panic("this test has to be taught what this means: {verdict}")
+  }
+}
+
+test "what the case file says became of the suitcase is true all day" (seed: Int, level: Level) {
+  var rng = random.new(seed), session = ui.Session.new((200, 24))
+  week = draft.airline(edit rng, level).later(clock.today.at(0))
+  case = Case { ..helpers.small_case(), game: Game.new(week, 24) }
+  screen = session.render((edit provider) => with ui.View = edit provider { _ = case_file(case) })
+  shown = screen.text()
+  story = shown.cut_text("{trip_text(week.records.suitcase)}. ").1 else panic("it gives the trip")
+  verdict = story.cut_text(" Open that flight's sheets").0
+  expect is_true_of(verdict, week) and is_true_of(verdict, week.later(24 * 60))
+}
+
+test "the handbook warns of a stray that looks as if it's been put right" (
+  seed: Int,
+  level: Level,
+) {
+  var rng = random.new(seed)
+  var week = draft.airline(edit rng, level)
+  missing = [week.records.suitcase] + week.records.also_missing
+  for leg in copy week.records.legs {
+    before = copy week.bags[..missing.size]
+    week.run_for(leg.departs + 1 - week.now)
+    for at, booking in missing {
+      bag = week.bags[at]
+      if not before[at].is_stray or bag.island == before[at].island { continue }
+      expect bag.is_stray and bag.spot is not :collected
+      if leg.flight == booking.flight or leg.to == booking.to {
+        expect has_words(
+          "stays a stray, even on its own flight or at the island that it was booked to"
+        )
+      }
+    }
+  }
+}
