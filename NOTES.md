@@ -26,6 +26,7 @@
 - A hasty crew unloads about half of the strays that it could. Those slips are fixed when the case is dealt, and nothing that the player does changes where a bag goes.
 - No booked bag goes astray except those in the case file, and those all did before today. Other people's strays are never claimed.
 - In every case the suitcase flies during the first hour, and again in a later one.
+- A stray stays a stray, even on its own flight or at the island that it was booked to, and the handbook says so. So the case file only says of the suitcase that "It went astray."
 - A careful player can win with two hours to spare as a Trainee, one as an Agent, and perhaps none as Chief.
 - A twin weighs the same as the suitcase. Up to the winning search, the sheets never leave it unclear which is which to someone who follows both.
 - No two planes take off or land in the same minute, and none does on the hour.

@@ -390,8 +390,8 @@ test "whatever is ordered, the case file only gains the reports of the searches 
 test "the handbook scrolls to its last entry, and opens from the desk or the case file" {
   keys = each("h", "?", "ch")
   expect screen_after(keys).contains("misses its flight")
-  expect screen_after(keys).contains("wait for a sheet.")
   expect screen_after(keys).lines()[23].contains("↑↓ scroll")
+  expect screen_after("{keys}\x1b[F").contains("wait for a sheet.")
   expect screen_after("{keys}\x1b[F").contains("isn't queried.")
   expect screen_after("{keys}\x1b[F").contains("closed or due.")
   expect screen_after("{keys}\r").contains("Flights, 1 of 9")

@@ -24,7 +24,7 @@ pub fn case_file(case: Case) -> Bool {
       run(", was checked in for "),
       run(trip_text(known.suitcase), ink.suitcase),
       run(
-        ". It never arrived. Open that flight's sheets to see where it came off, and follow it from there."
+        ". It went astray. Open that flight's sheets to see where it came off, and follow it from there."
       ),
     ])
 
@@ -78,7 +78,7 @@ pub fn trip_text(booking: Booking) -> Text {
 const handbook_entries = [
   (
     "Strays",
-    "A bag that misses its flight lies in that island's shed until a plane leaves that suits the crew. It's then tagged to that flight's last stop, and reaches the shed there as it lands. Leg 1/3 starts a flight, and 3/3 ends it.",
+    "A bag that misses its flight lies in that island's shed until a plane leaves that suits the crew. It's then tagged to that flight's last stop, and reaches the shed there as it lands. Leg 1/3 starts a flight, and 3/3 ends it. A stray stays a stray, even on its own flight or at the island that it was booked to.",
   ),
   (
     "Weight",

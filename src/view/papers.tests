@@ -1,6 +1,5 @@
 // Each entry of the handbook is quoted in full, beside examples of the game doing what it says.
 import random
-import /src/airline { Airline }
 import /src/desk { Desk }
 import /src/detective
 import /src/draft
@@ -32,6 +31,7 @@ test "the handbook is right about strays" {
     "A bag that misses its flight lies in that island's shed until a plane leaves that suits the crew.",
     "It's then tagged to that flight's last stop, and reaches the shed there as it lands.",
     "Leg 1/3 starts a flight, and 3/3 ends it.",
+    "A stray stays a stray, even on its own flight or at the island that it was booked to.",
   ])
 
   missed = flown([passing_through(60, :dunna)], middle_leg)[0]
@@ -236,17 +236,6 @@ test "every sheet's difference means what the handbook says" (seed: Int, level: 
 
 fn load_of(bags: [Bag]) -> Load { Load { pieces: bags.size, kg: bags.sum(bag => bag.kg) } }
 
-// Says whether these words are true of the suitcase, in the week so far.
-fn is_true_of(verdict: Str, week: Airline) -> Bool {
-  booked_to = week.records.suitcase.to
-  match verdict {
-    "It never arrived." =>
-      not week.trail.any(step => step.fate is :carried and step.leg.to == booked_to)
-    "It went astray." => week.suitcase().is_stray
-    else => panic("this test has to be taught what this means: {verdict}")
-  }
-}
-
 test "what the case file says became of the suitcase is true all day" (seed: Int, level: Level) {
   var rng = random.new(seed), session = ui.Session.new((200, 24))
   week = draft.airline(edit rng, level).later(clock.today.at(0))
@@ -254,8 +243,8 @@ test "what the case file says became of the suitcase is true all day" (seed: Int
   screen = session.render((edit provider) => with ui.View = edit provider { _ = case_file(case) })
   shown = screen.text()
   story = shown.cut_text("{trip_text(week.records.suitcase)}. ").1 else panic("it gives the trip")
-  verdict = story.cut_text(" Open that flight's sheets").0
-  expect is_true_of(verdict, week) and is_true_of(verdict, week.later(24 * 60))
+  expect story.cut_text(" Open that flight's sheets").0 == "It went astray."
+  expect week.suitcase().is_stray and week.later(24 * 60).suitcase().is_stray
 }
 
 test "the handbook warns of a stray that looks as if it's been put right" (
