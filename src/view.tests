@@ -280,6 +280,15 @@ test "a trail that's too long for the screen scrolls, and has every step" {
   }
 }
 
+test "the handbook says why the suitcase was left, and its twin flew" {
+  var app = App.new(:chief, 63, 0), session = ui.Session.new((80, 24))
+  handbook = paper_rows(screen_of(edit app, edit session, "\rh")).join(" ")
+  _ = screen_of(edit app, edit session, "\rw{go}".repeat(3))
+  trail = paper_rows(screen_of(edit app, edit session, "\x1b[F"))
+  expect trail.last() == "Sat 11:57 Left at Avoa, as 429 was overweight."
+  expect handbook.contains("two strays of the same weight, it leaves the suitcase first.")
+}
+
 test "the case file has the missing bags, and every crew's habits" {
   screen = squeezed(screen_after("c"))
   expect screen.contains("Mr Test's red suitcase, 20 kg, was checked in for flight 300, Sat 07:01")
