@@ -147,11 +147,16 @@ fn first_fate(bag: Bag, leg: Leg, crew: Crew, is_mistaken: Bool) -> Fate {
   if is_mistaken and bag.risks_early_unloading(leg, crew) { :unloaded_early } else { :carried }
 }
 
+// Of equal bags it picks the earliest, and the suitcase comes before them all.
 fn first_to_leave(bags: [Bag], fates: [Fate]) -> Size? {
   require fates.size == bags.size
   claim if result is some(at) { at < bags.size and fates[at] is :carried }
   claim every i in 0..bags.size {
     if fates[i] is :carried { result is some(at) and not bags[i].is_left_before(bags[at]) }
+  }
+
+  claim if result is some(at) and at > 0 and fates[0] is :carried {
+    bags[at].is_left_before(bags[0])
   }
 
   var first: Size? = none
@@ -181,7 +186,7 @@ fn weigh(bags: [Bag], fates: [Fate]) -> Load {
 // The rest restates the handbook for the claims, and shares nothing with the code above.
 
 // All that the handbook says of one departure. It leaves open only which chances a hasty crew
-// takes, and which of two equal bags is left behind.
+// takes, and which of two equal bags is left behind if neither is the suitcase.
 pub spec fn follows_handbook(
   leg: Leg,
   crew: Crew,
@@ -276,7 +281,9 @@ spec fn is_left_in_order(bags: [Bag], fates: [Fate]) -> Bool {
   fates.size == bags.size and every left in 0..bags.size {
     every kept in 0..bags.size {
       if fates[left] is :left_behind and fates[kept] is :carried {
+        // The suitcase, which is the first bag, loses a tie.
         may_go_first(bags[left], bags[kept])
+          and not (kept == 0 and may_go_first(bags[kept], bags[left]))
       }
     }
   }

@@ -220,6 +220,36 @@ test "a hasty crew can unload just the bags that the handbook warns of" {
   expect (flown([bag], leg, hasty, [0])[0].island == leg.from) == is_warned_of
 }
 
+// Of two bags, the handbook says to leave the one that ranks higher. The suitcase is at 0.
+fn promised_rank(bags: [Bag], at: Size) -> (Bool, Int, Bool) {
+  (
+    has_words("strays before booked bags") and bags[at].is_stray,
+    if has_words("and the heaviest first") { bags[at].kg } else { 0 },
+    has_words("If that's a tie") and has_words("it leaves the suitcase first") and at == 0,
+  )
+}
+
+// Returns whether the suitcase flies, for each way of leaving bags that the handbook allows.
+fn promised_flights(bags: [Bag], aboard: [Size], limit_kg: Int) -> List<Bool> {
+  if aboard.sum(at => bags[at].kg) <= limit_kg { return [aboard.has(0)] }
+  aboard
+    .filter(at => aboard.all(other => promised_rank(bags, other) <= promised_rank(bags, at)))
+    .flat_map(left => promised_flights(bags, aboard.filter(at => at != left), limit_kg))
+}
+
+fn each_offered_bag() -> Bag {
+  kg: handling.Kg = each(3, 4)
+  each(stray(kg), passing_through(kg, :dunna))
+}
+
+test "whatever is offered with it, the handbook settles whether the suitcase is left" {
+  bags = [each_offered_bag(), each_offered_bag(), each_offered_bag()]
+  for limit_kg in 0..=12 {
+    flies = flown(bags, Leg { ..middle_leg, limit_kg })[0].island == middle_leg.to
+    expect Set.of(promised_flights(bags, [0, 1, 2], limit_kg)) == Set.of([flies])
+  }
+}
+
 test "every sheet's difference means what the handbook says" (seed: Int, level: Level) {
   expect has_words("the strays aboard, less the booked bags that aren't")
   expect has_words("two strays of 37 kg in all, unless the flight is in the case file")
