@@ -17,6 +17,7 @@
 11. If each bag's marks are its true legs from the start, with none skipped, nothing is queried.
 12. Nothing that I do with the pencils, the notebook or `f` costs time or moves a bag.
 13. If every mark that I've made is right, `f` never passes over a leg that the pencil's bag really flew.
+14. The handbook settles which bag an overweight plane leaves, whenever the suitcase is one of them.
 
 ## Other rules
 - A search looks at the end of its hour. A bag that lands during the hour is found, and one that flies out during the hour is missed.
@@ -29,6 +30,7 @@
 - A stray stays a stray, even on its own flight or at the island that it was booked to, and the handbook says so. So the case file only says of the suitcase that "It went astray."
 - A careful player can win with two hours to spare as a Trainee, one as an Agent, and perhaps none as Chief.
 - A twin weighs the same as the suitcase. Up to the winning search, the sheets never leave it unclear which is which to someone who follows both.
+- Between the suitcase and another stray of the same weight, an overweight plane leaves the suitcase first. Until the suitcase has gone astray it's a booked bag, so any stray is left before it, even its twin.
 - No two planes take off or land in the same minute, and none does on the hour.
 - A catch at the second search earns two stars, and a later one earns one. Waiting costs none.
 - A search that misses gives the weights of the other strays in that shed.

@@ -39,7 +39,7 @@ The ending stays until it has been on the screen for one second in all. Until th
 **The bags.** These hold for the whole week, from check-in to the present.
 - A bag changes island only on a listed leg, and arrives where and when that leg does. On landing it stays in the hold unless that's the stop on its tag, and a stray is tagged to its flight's last stop.
 - A bag is loaded only if it's on that island in time, and its tag or the crew's habit calls for it. Such a bag stays behind only if the plane is overweight or a hasty crew unloads it one stop early.
-- An overweight plane leaves strays first, and the heaviest first, until it fits and no further.
+- An overweight plane leaves strays first, and the heaviest first, until it fits and no further. If that's a tie, it leaves the suitcase first.
 - A bag that's left behind or unloaded early reaches the shed as that plane leaves, and is then a stray. One that never left the shed keeps its arrival time. A stray stays a stray, and its owner never collects it.
 - A leg has a load sheet just when its plane has left. The sheet has the count and weight of exactly the bags that the leg moved, and is never rewritten.
 - The suitcase's true trail has just the departures that carried it, left it behind or unloaded it. It isn't given out until the case is over. Drawing a page never runs the airline's clock, even to look ahead.
@@ -74,7 +74,7 @@ You've accounted for the bags that you marked on a leg, and for its booked bags 
 ## What's only tested
 - That the detective never guesses. It's compared with test/reader.stet, a second player that calls none of the game's handling rules, takes each habit from its wording, and keeps track of every way that the missing bags could have gone.
 - That dealing always comes up with a case. slow/every_case.stet deals all 29,997 that can be picked at random, and has both players win each, which takes about three minutes.
-- That the words match the rules. Each habit is tried against its wording, and each entry of the handbook is quoted beside examples of the game doing what it says. Its words on haste and sheds are tried on every kind of bag, and a sheet's difference and room for strays are compared with what was aboard over whole weeks. So are the case file's "It went astray." and the handbook's words on a stray that rejoins its flight.
+- That the words match the rules. Each habit is tried against its wording, and each entry of the handbook is quoted beside examples of the game doing what it says. Its words on weight, haste and sheds are tried on every kind of bag, and a sheet's difference and room for strays are compared with what was aboard over whole weeks. So are the case file's "It went astray." and the handbook's words on a stray that rejoins its flight.
 - That the screen shows every fact that the detective uses, and highlights the order that's chosen.
 - That the clock, the sailing and the hours always show whole, for every level, ship and length of case number.
 - That an hour is only spent on an order that's on the screen, with resizes and random keys, sent one at a time. That a page comes back as it was, scrolled as far, after the question or a small window.

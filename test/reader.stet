@@ -97,14 +97,15 @@ fn ways_to_offer(world: World, leg: Leg, crew: Crew) -> List<List<Size>> {
   ways
 }
 
-// Leaves bags behind until the rest fit. The handbook doesn't say which of two equal bags goes
-// first.
+// Leaves bags behind until the rest fit. The suitcase loses a tie, and the handbook doesn't say who
+// loses any other.
 fn ways_to_fit(world: World, offered: [Size], room_kg: Int) -> List<List<Size>> {
   if offered.sum(at => world[at].kg) <= room_kg { return [copy offered] }
   strays = offered.filter(at => world[at].is_stray)
   first = if strays.is_empty() { copy offered } else { strays }
   heaviest = first.filter(at => first.all(other => world[other].kg <= world[at].kg))
-  heaviest.flat_map(left => ways_to_fit(world, offered.filter(at => at != left), room_kg))
+  may_be_left: List<Size> = if heaviest.has(0) { [0] } else { heaviest }
+  may_be_left.flat_map(left => ways_to_fit(world, offered.filter(at => at != left), room_kg))
 }
 
 fn moved(bag: Lost, leg: Leg, is_aboard: Bool) -> Lost {

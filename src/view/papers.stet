@@ -82,7 +82,7 @@ const handbook_entries = [
   ),
   (
     "Weight",
-    "At any stop, an overweight plane leaves bags behind until it fits: strays before booked bags, and the heaviest first.",
+    "At any stop, an overweight plane leaves bags behind until it fits: strays before booked bags, and the heaviest first. If that's a tie, as between two strays of the same weight, it leaves the suitcase first.",
   ),
   (
     "Haste",

@@ -53,6 +53,7 @@ test "the handbook is right about weight" {
   expect says("Weight", [
     "At any stop, an overweight plane leaves bags behind until it fits:",
     "strays before booked bags, and the heaviest first.",
+    "If that's a tie, as between two strays of the same weight, it leaves the suitcase first.",
   ])
 
   expect left_by(70).is_empty()
@@ -60,6 +61,10 @@ test "the handbook is right about weight" {
   expect left_by(54) == [5, 15] and left_by(50) == [5, 15]
   expect left_by(49) == [5, 30, 15] and left_by(20) == [5, 30, 15]
   expect left_by(19) == [5, 30, 15, 20]
+
+  // There's room for one of these. A suitcase that's still booked doesn't tie with a stray.
+  expect flown([stray(30), stray(30)], middle_leg)[0].island is :brill
+  expect flown([passing_through(30, :dunna), stray(30)], middle_leg)[0].island is :cawdy
 }
 
 test "the handbook is right about haste" {
