@@ -1,8 +1,5 @@
 # Notes
 
-## Open questions
-- **Should `f` pass over a leg whose sheet is still closed?** It doesn't: it stops there, whatever was aboard. The ticket for `f` goes by "what was really aboard", opened or not, but skipping a closed sheet would give away what it says, against rule 10. Every leg that's passed over in the ticket's cases has been opened. To have `f` skip closed sheets too, rule 10 would have to change.
-
 ## Rules that must always hold
 1. The suitcase only moves on a listed flight, and only as the habits that I'm shown allow.
 2. A load sheet's count and weight are those of the bags that were really aboard.
@@ -10,7 +7,7 @@
 4. Every case can be won from the records, before the ship sails and without guessing.
 5. A search finds the suitcase if it's in that shed when the hour ends, and never otherwise.
 6. I can't see a load sheet before its plane has left.
-7. An hour is only spent by Enter on an order that I chose and can see.
+7. An hour is only spent by Enter on an order that I chose. One that I type ahead counts, even if the orders weren't drawn in between.
 8. However my keys arrive, none puts my case away or quits before its ending has been shown, except Ctrl-C, or a `y` that answers the question.
 9. The case file tells me just what my searches reported, and nothing more about where a bag is.
 10. The notebook, the sum and `f` use only my marks and what I've been shown, never a closed sheet or where a bag really is.
@@ -35,7 +32,7 @@
 - A catch at the second search earns two stars, and a later one earns one. Waiting costs none.
 - A search that misses gives the weights of the other strays in that shed.
 - A leg that a missing bag was booked on gives its "Room if all fly", and not its "Room for strays", since that bag may have come off and left more.
-- An island's filter shows both its departures and, dimmed, its arrivals.
+- An island's filter shows both its departures and, dimmed, its arrivals. `n` goes to the first listed leg that hasn't left, even if that's an arrival.
 - The clock, the sailing and every hour's square always show whole, with a space before the clock. A case number that has no room is shortened with `…`.
 - The case file ends with "Your searches": a line for each search that missed, oldest first, with the time that it ended and the words of its report. It starts with the first miss. Waits aren't listed, and a miss in the last hour is. When the case file or the handbook has to scroll, its key line says how.
 - An ending, won or lost, has been shown once it has been on the screen for one second in all, whether its replay was skipped or ran out. Time under q's question or the small window's notice doesn't count, and nor does time away by Ctrl-Z. Until then, `n` and Esc do nothing there, and aren't kept for later. A second visit has no wait.

@@ -30,8 +30,8 @@ The ending stays until it has been on the screen for one second in all. Until th
 | b | take the next bag's pencil |
 | t | open or close the notebook. There ↑ ↓ choose a leg, Space rubs it out, and Enter goes to it |
 | f | go to the first departure from the end of that bag's trail that isn't accounted for |
-| n | go to the next plane to leave |
-| s, w | search a shed, or wait, for an hour. Choose an order, and Enter confirms it |
+| n | go to the first listed leg that hasn't left, even if that's an arrival at the picked island |
+| s, w | search a shed, or wait, for an hour. Choose an order, and Enter confirms it, even if you type ahead |
 | c, h | read the case file, which keeps your searches' reports, or the handbook |
 | q | quit. Until a case's ending has been shown it asks first, and y confirms |
 
@@ -77,7 +77,7 @@ You've accounted for the bags that you marked on a leg, and for its booked bags 
 - That the words match the rules. Each habit is tried against its wording, and each entry of the handbook is quoted beside examples of the game doing what it says. Its words on weight, haste and sheds are tried on every kind of bag, and a sheet's difference and room for strays are compared with what was aboard over whole weeks. So are the case file's "It went astray." and the handbook's words on a stray that rejoins its flight.
 - That the screen shows every fact that the detective uses, and highlights the order that's chosen.
 - That the clock, the sailing and the hours always show whole, for every level, ship and length of case number.
-- That an hour is only spent on an order that's on the screen, with resizes and random keys, sent one at a time. That a page comes back as it was, scrolled as far, after the question or a small window.
+- That when keys come one at a time, an hour is only spent on an order that's on the screen, with resizes and random keys. An order that's typed ahead spends its hour without being drawn. That a page comes back as it was, scrolled as far, after the question or a small window.
 - That the ending is on the screen for its second, and then lets go, with random bursts of keys, pauses and resizes.
 - That no bag's true legs from the start are queried, and that Unexplained is then just the unmarked bags aboard, over whole weeks. Other marks are compared with a model of the queries, and the notebook, the list and the sheet are drawn again with the closed sheets forged.
 - That with right marks, even ones that skip legs, f never passes over a leg that the bag really flew, over whole weeks. With any marks and any sheets open, it's compared with a model that goes by the bags that were aboard.

@@ -223,6 +223,14 @@ test "s offers the island that's picked, and w or ↑ a wait" {
   expect report.contains("Sat 11:00") and report.contains(words)
 }
 
+test "n can stop at an arrival, and an order that's typed ahead spends its hour" {
+  var (app, session) = chief_desk()
+  lit = ui.highlighted_text(frame_of(edit app, edit session, "2n"))
+  expect lit.contains("Sat 10:41 402 2/3 Avoa  → Brill")
+  expect screen_of(edit app, edit session, "w\r").contains("Waiting")
+  expect screen_of(edit app, edit session, "\r").contains("Sat 11:00")
+}
+
 test "the desk's key line offers a wait until the case is over" {
   expect screen_after("").lines()[23]
     == " Enter open  Space mark  n now  s search  w wait  c case  h handbook  q quit"
