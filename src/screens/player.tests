@@ -1,0 +1,119 @@
+// The one way that the tests in this folder play the game: by typing keys, and reading the screen.
+import extra/term_ui as ui
+import extra/tui { Frame }
+import /src/app { App }
+import /src/cases { Case }
+import /src/helpers { small_case }
+import /src/islands { Island }
+import /src/levels { Level }
+import /src/view
+import /test/keys { enter }
+
+// Words that tell one page from another.
+pub const title_words = "It won't keep still."
+pub const question_words = "Your pencil marks will be lost."
+pub const ending_words = "Where it went"
+
+// From the desk, these keys give an order, and leave its replay running.
+pub const start_waiting = "w{enter}"
+pub fn start_searching(island: Island) -> Text { "s{island.number()}{enter}" }
+
+pub const skip_replay = enter
+pub const close_report = enter
+
+// These go on to the order's report, or to the ending.
+pub const wait_an_hour = "{start_waiting}{skip_replay}"
+pub fn search(island: Island) -> Text { start_searching(island) + skip_replay }
+
+// And these come back to the desk, unless the ship has sailed.
+pub fn pass_hours(count: Size) -> Text { "{wait_an_hour}{close_report}".repeat(count) }
+
+const usual_size = (80, 24)
+
+pub type Player {
+  pub readonly app: App,
+  pub readonly frame: Frame,  // the last that was drawn
+  session: ui.Session,
+}
+
+fn Player.new(take app: App, size: (Int, Int)) -> Player {
+  var player = Player { app, frame: Frame.new(size), session: ui.Session.new(size) }
+  player.draw()
+  player
+}
+
+pub fn Player.at_title(level: Level, number: Size, size: (Int, Int) = usual_size) -> Player {
+  Player.new(App.new(level, number, 0), size)
+}
+
+pub fn Player.at_case_file(level: Level, number: Size, size: (Int, Int) = usual_size) -> Player {
+  Player.at_title(level, number, size).after(enter)
+}
+
+pub fn Player.at_desk(level: Level, number: Size, size: (Int, Int) = usual_size) -> Player {
+  Player.at_case_file(level, number, size).after(enter)
+}
+
+// Starts at the case file of a case that wasn't dealt.
+pub fn Player.with_case(take case: Case, size: (Int, Int) = usual_size) -> Player {
+  var app = App.new(case.level, case.number, 0)
+  app.open(case)
+  Player.new(app, size)
+}
+
+// Starts at the desk of the small case in helpers.tests.
+pub fn Player.at_small_desk() -> Player { Player.with_case(small_case()).after(enter) }
+
+pub fn Player.draw(edit self) {
+  edit app = @app
+  @frame = @session.render((edit provider) => with ui.View = edit provider { view.show(edit app) })
+
+  // Nothing is ever cut short in a window that's large enough, but a long case number at its top.
+  if @frame.columns >= 80 and @frame.rows >= 24 {
+    screen = @screen()
+    whole = if @app.number > cases.numbers_drawn { screen.cut('\n').1 else "" } else { screen[..] }
+    expect not whole.contains("…")
+  }
+}
+
+// These keys arrive together, so nothing is drawn between them.
+pub fn Player.press(edit self, keys: Str) {
+  @session.send_keys(keys, uses_alt: false)
+  @draw()
+}
+
+// Returns the player as these keys would leave them.
+pub fn Player.after(take self, keys: Str) -> Player {
+  @press(keys)
+  self
+}
+
+pub fn Player.resize(edit self, size: (Int, Int)) {
+  @session.resize(size)
+  @draw()
+}
+
+// As on a terminal, the screen is only drawn again when a timer asks for that.
+pub fn Player.wait(edit self, time: Duration) {
+  var left = time
+  while @session.next_timeout() is some(due) and due <= left {
+    @session.advance(due)
+    @draw()
+    left -= due
+  }
+
+  @session.advance(left)
+}
+
+// The game is busy for this long, so nothing is drawn, even if a timer is due.
+pub fn Player.lag(edit self, time: Duration) { @session.advance(time) }
+
+pub fn Player.has_quit(self) -> Bool { @session.has_quit() }
+
+pub fn Player.screen(self) -> Text { @frame.text() }
+
+// Says whether the screen has just these characters, in one row.
+pub fn Player.sees(self, text: Str) -> Bool {
+  expect not @has_quit()
+  @screen().contains(text)
+}
