@@ -3,11 +3,13 @@ import extra/term_ui as ui
 import extra/tui { Frame }
 import /src/app { App }
 import /src/cases { Case }
+import /src/clock
 import /src/helpers { small_case }
 import /src/islands { Island }
 import /src/levels { Level }
+import /src/play { Play }
 import /src/view
-import /test/keys { enter }
+import /test/keys { down, enter, home, right, space }
 
 // Words that tell one page from another.
 pub const title_words = "It won't keep still."
@@ -108,6 +110,37 @@ pub fn Player.wait(edit self, time: Duration) {
 // The game is busy for this long, so nothing is drawn, even if a timer is due.
 pub fn Player.lag(edit self, time: Duration) { @session.advance(time) }
 
+// Gives the ending the second that it needs, before any key will leave it.
+pub fn Player.read_ending(edit self) { @wait(1s + 1ms) }
+
+// Moves the desk to a leg, such as "129 1/3", with its date and every island showing.
+pub fn Player.visit(edit self, name: Str) {
+  known = copy @play().case.game.records()
+  (flight, some(hop)) = name.cut(' ') else panic("a leg's name has two words")
+  leg = known.legs.filter(other => "{other.flight}" == flight)[hop[0] - '1']
+  day = clock.day_of(leg.departs)
+  while @play().desk.day != day { @press(right) }
+  row = known.legs.count(other => day.at(0) <= other.departs < leg.departs)
+  @press("0{home}{down.repeat(row)}")
+  expect @is_on(name)
+}
+
+pub fn Player.mark(edit self, names: [Str]) {
+  for name in names {
+    @visit(name)
+    @press(space)
+  }
+}
+
+pub fn Player.open(edit self, name: Str) {
+  @visit(name)
+  @press(enter)
+}
+
+// The rest only looks.
+
+pub fn Player.play(self) -> read Play { @app.play else panic("the case is still open") }
+
 pub fn Player.has_quit(self) -> Bool { @session.has_quit() }
 
 pub fn Player.screen(self) -> Text { @frame.text() }
@@ -116,4 +149,36 @@ pub fn Player.screen(self) -> Text { @frame.text() }
 pub fn Player.sees(self, text: Str) -> Bool {
   expect not @has_quit()
   @screen().contains(text)
+}
+
+// Says whether it has these words, if its columns count as one space apart and its rows run on.
+pub fn Player.reads(self, words: Str) -> Bool {
+  expect not @has_quit()
+  squeezed(@screen().replace("│", " ")).contains(words)
+}
+
+pub fn squeezed(text: Str) -> Text { text.words().list().join(" ") }
+
+// Says whether this is in something that's highlighted.
+pub fn Player.is_on(self, text: Str) -> Bool { ui.highlighted_text(@frame).contains(text) }
+
+// Returns the date and the island that are picked.
+pub fn Player.filters(self) -> Text {
+  @frame.runs()[2..4]
+    .map(row => {
+      picked = row.filter(part => part.style.reverse).map(part => part.text).join("")
+      "{picked.trim()}"
+    })
+    .join(", ")
+}
+
+// Returns the notebook's rows, each as a leg's name and any query.
+pub fn Player.notes(self) -> List<Text> {
+  expect @sees("Notebook")
+  @screen().lines().filter(line => line.contains("→")).map(line => {
+    inside = line.replace("│", "")
+    words = inside.words().list()
+    queries = ["gap", "too early", "habit", "sheet"].filter(query => line.contains(query))
+    (words[3..5] + queries).join(" ")
+  })
 }
