@@ -3,7 +3,6 @@ import random
 import extra/tui { Frame, Style }
 import ./cases
 import ./clock
-import ./game { Game }
 import ./helpers { small_case }
 import ./islands { Island }
 import ./levels { Level }
@@ -62,121 +61,8 @@ fn chief_desk() -> (App, ui.Session) {
   (app, session)
 }
 
-test "a digit narrows the flights to one island" {
-  expect screen_after("").contains("Sat 07:01 300 1/2 Avoa  → Brill 07:21")
-  expect screen_after("4").contains("1 of 3") and not screen_after("4").contains("Sat 07:")
-  expect screen_after("40").contains("of 9") and screen_after("9").contains("of 9")
-  expect screen_after("8").contains("No flights")
-}
-
-test "an island's arrivals are dimmed, and its departures aren't" {
-  var app = small_app(), session = ui.Session.new((80, 24))
-  dimmed = rows_in(frame_of(edit app, edit session, "\r4"), style => style.dim).join("\n")
-  expect dimmed.contains("Brill → Dunna 11:21") and not dimmed.contains("Dunna → Eskay 11:51")
-}
-
-test "the list notes what each opened sheet showed, and what was marked" {
-  expect not screen_after("").contains("-20")
-  screen = screen_after("\r{down}\r ")
-  expect screen.contains("07:21      ok")
-    and screen.contains("A Sat 07:31 300 2/2 Brill → Cawdy 07:51  -1 -20")
-  expect screen.contains("13:31     due")
-}
-
 // Makes a screen's columns one space apart, so that a test needn't count them.
 fn squeezed(screen: Str) -> Text { screen.words().list().join(" ") }
-
-test "a sheet shows its figures once it's opened" {
-  expect not screen_after(down).contains("Really aboard")
-  screen = squeezed(screen_after("{down}\r"))
-  for figure in ["Limit 90", "Booked 2 28", "all fly 62", "aboard 1 8", "Difference -1 -20"] {
-    expect screen.contains(figure)
-  }
-
-  expect screen.contains("Tern 300, heading east") and screen.contains("Avoa → Brill → Cawdy")
-  expect squeezed(screen_after("{down}{down}\r")).contains("Overweight by 5")
-}
-
-test "a stray shows as a surplus, on its sheet and in the list" {
-  screen = squeezed(screen_after("4{down}\r"))
-  expect screen.contains("Difference +1 +20") and screen.contains("Dunna 11:21 +1 +20")
-}
-
-test "a sheet doesn't deny that there was room for a stray that flew" {
-  // The 27 kg suitcase rides this leg in the place of its twin, which was booked and came off.
-  var app = App.new(:chief, 1, 0), session = ui.Session.new((80, 24))
-  screen = squeezed(screen_of(edit app, edit session, "\r\r{down.repeat(45)}\r"))
-  expect screen.contains("Skua 156") and screen.contains("Difference 0 0")
-  expect screen.contains("Room if all fly 12") and not screen.contains("Room for strays")
-}
-
-test "the list notes a stray that flew in the place of a lighter bag" {
-  var app = App.new(:trainee, 53, 0), session = ui.Session.new((80, 24))
-  screen = squeezed(screen_of(edit app, edit session, "\r\r{down.repeat(42)}\r"))
-  expect screen.contains("Cawdy → Fenn 15:42 0 +9") and screen.contains("Difference 0 +9")
-}
-
-test "a plane that hasn't left shows its bookings, but not what will be aboard" {
-  screen = squeezed(screen_after("n\r"))
-  expect screen.contains("Room for strays 90") and screen.contains("hasn't left yet")
-  expect not screen.contains("aboard")
-}
-
-test "the habits of the island in hand are on the screen" {
-  expect screen_after("").contains("Avoa sends strays on the very next plane out.")
-  expect not screen_after("").contains("hasty")
-  expect screen_after("2")
-    .contains("Brill sends strays only on planes heading east. Its crew is hasty.")
-}
-
-test "the header has the time, the sailing and what's lost" {
-  screen = squeezed(screen_after(""))
-  expect screen.contains("Sat 12:00 The Dinghy sails at 15:00 ■■■")
-  expect screen.contains("Lost 20 kg on Sat's 300, Avoa to Cawdy Other strays 15 kg")
-}
-
-test "a long case number leaves room for the clock and all five hours" {
-  var app = App.new(:trainee, 10000000000000002, 0), session = ui.Session.new((80, 24))
-  expect screen_of(edit app, edit session, "\r\r").lines()[0]
-    == " Trainee case 1000000000000… Sat 09:00   The Southern Star sails at 14:00 ■■■■■"
-}
-
-test "a short case number is shown whole, with the clock at the right" {
-  var app = App.new(:chief, 1, 0), session = ui.Session.new((80, 24))
-  expect screen_of(edit app, edit session, "\r\r").lines()[0]
-    == " Chief case 1                  Sat 10:00   The Southern Star sails at 13:00 ■■■"
-}
-
-test "on every page of any case, only the case number is ever cut short" {
-  set_time_limit(120s)
-  (level, ship, columns) = (each(Level.all), each(cases.ships), each(80, 83))
-  number = Size.largest() % 10.pow(each(1..=17))
-  var app = App.new(level, number, 0), session = ui.Session.new((columns, 24))
-  app.open(cases.Case {
-    level,
-    number,
-    story: cases.Story { ..small_case().story, ship },
-    game: Game.new(helpers.small_airline_at(9), level.hours),
-  })
-
-  name = " {level.title} case {number}"
-  for keys in ["", "h", "\r", "w", "\r", "\r", "\rw{go}".repeat(level.hours - 1)] {
-    screen = screen_of(edit app, edit session, keys)
-    play = app.play else panic("the case is still open")
-    game = play.case.game
-    squares = "■".repeat(game.hours_left) + "□".repeat(level.hours - game.hours_left)
-    now = clock.day_and_time_text(play.shown_time())
-    times = " {now}   The {ship} sails at {clock.time_text(game.sails)} {squares}"
-    top = screen.lines()[0]
-    expect top.ends_with(times)
-
-    // The last column is a margin.
-    room = columns - 1 - times.char_count()
-    expect top.trim_suffix(times).trim_end()
-      == if name.size <= room { name } else { "{name[..room - 1]}…" }
-    expect not screen[top.size..].contains("…")
-  }
-}
 
 test "a search is confirmed first, takes an hour, and says what it turned up" {
   expect screen_after("s2").contains("be in at 13:00?") and screen_after("s2").contains("Sat 12:00")
@@ -229,13 +115,6 @@ test "n can stop at an arrival, and an order that's typed ahead spends its hour"
   expect lit.contains("Sat 10:41 402 2/3 Avoa  → Brill")
   expect screen_of(edit app, edit session, "w\r").contains("Waiting")
   expect screen_of(edit app, edit session, "\r").contains("Sat 11:00")
-}
-
-test "the desk's key line offers a wait until the case is over" {
-  expect screen_after("").lines()[23]
-    == " Enter open  Space mark  n now  s search  w wait  c case  h handbook  q quit"
-  expect screen_after_ending("\x1b").lines()[23]
-    == " Enter open  Space mark  n now  s ending  c case  h handbook  q quit"
 }
 
 test "a day spent reading costs no time, on any page" {
@@ -412,28 +291,6 @@ test "the handbook scrolls to its last entry, and opens from the desk or the cas
   expect screen_after("{keys}\x1b[F").contains("isn't queried.")
   expect screen_after("{keys}\x1b[F").contains("closed or due.")
   expect screen_after("{keys}\r").contains("Flights, 1 of 9")
-}
-
-test "the chart has every island" {
-  screen = screen_after("")
-  for island in Island.all {
-    // The other one is in the filter. A row such as "1/1 Avoa" doesn't count.
-    label = "{island.number()} {island.title}"
-    expect screen.count(label) - screen.count("/{label}") == 2
-  }
-}
-
-test "the hour is replayed on the chart, and then the report comes by itself" {
-  var app = small_app(), session = ui.Session.new((80, 24)), screens = List<Text>()
-  session.send_keys("\rs2\r")
-  for _ in 0..65 {
-    screens.push(screen_of(edit app, edit session, ""))
-    session.advance(40ms)
-  }
-
-  expect screens[10].contains("Brill is searching") and not screens[10].contains("306►")
-  expect screens[30].contains("Sat 12:30") and screens[30].contains("306►")
-  expect screens[64].contains("Brill's shed had") and app.play?.case.game.hours_left == 2
 }
 
 const asks = "Your pencil marks will be lost."
@@ -635,15 +492,6 @@ test "the desk and the order show each island's own crew" {
     haste = if crews[at].is_hasty { ", hasty" } else { "" }
     expect dialog.contains("{at + 1} Search {island.title} {crews[at].habit.wording}{haste} │")
   }
-}
-
-test "the chart has the islands from west to east" {
-  lines = screen_after("w\r").lines()[2..]
-  columns = Island.all.flat_map(island => {
-    lines.filter_map(line => line[..try line.find_bytes(island.title)].char_count())
-  })
-
-  expect columns.size == 8 and columns.is_sorted()
 }
 
 const single_keys = [

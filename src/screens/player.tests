@@ -1,6 +1,6 @@
 // The one way that the tests in this folder play the game: by typing keys, and reading the screen.
 import extra/term_ui as ui
-import extra/tui { Frame }
+import extra/tui { Frame, Style }
 import /src/app { App }
 import /src/cases { Case }
 import /src/clock
@@ -144,6 +144,14 @@ pub fn Player.play(self) -> read Play { @app.play else panic("the case is still 
 pub fn Player.has_quit(self) -> Bool { @session.has_quit() }
 
 pub fn Player.screen(self) -> Text { @frame.text() }
+
+pub fn Player.row(self, at: Size) -> Text { @screen().lines()[at] }
+
+// Returns each row with only the text that's in a certain style.
+pub fn Player.rows_in(self, is_wanted: fn(Style) -> Bool) -> List<Text> {
+  @frame.runs()
+    .map(runs => runs.filter(part => is_wanted(part.style)).map(part => part.text).join(""))
+}
 
 // Says whether the screen has just these characters, in one row.
 pub fn Player.sees(self, text: Str) -> Bool {
