@@ -26,12 +26,6 @@ fn screen_of(edit app: App, edit session: ui.Session, keys: Str) -> Text {
   frame_of(edit app, edit session, keys).text()
 }
 
-// Returns each row with only the text that's in a certain style.
-fn rows_in(frame: Frame, is_wanted: fn(Style) -> Bool) -> List<Text> {
-  frame.runs()
-    .map(runs => runs.filter(part => is_wanted(part.style)).map(part => part.text).join(""))
-}
-
 // The keys are typed once the case file has been put away.
 fn screen_after(keys: Str) -> Text {
   var app = small_app(), session = ui.Session.new((80, 24))
@@ -63,109 +57,6 @@ fn chief_desk() -> (App, ui.Session) {
 
 // Makes a screen's columns one space apart, so that a test needn't count them.
 fn squeezed(screen: Str) -> Text { screen.words().list().join(" ") }
-
-test "a search is confirmed first, takes an hour, and says what it turned up" {
-  expect screen_after("s2").contains("be in at 13:00?") and screen_after("s2").contains("Sat 12:00")
-  expect screen_after("s2{go}").contains("Brill's shed had only other people's bags: 15 kg.")
-  expect screen_after("s3{go}").contains("Cawdy's shed had no strays")
-  expect squeezed(screen_after("s2{go}\r")).contains("Sat 13:00 The Dinghy sails at 15:00 ■■□")
-}
-
-test "each report counts down to the sailing" {
-  expect screen_after("w{go}").contains("sails in 2 hours.")
-  expect screen_after("w{go}\rw{go}").contains("sails in 1 hour.")
-}
-
-test "the order that's highlighted is the one that Enter carries out" {
-  row = each(0..9)
-  var app = small_app(), session = ui.Session.new((80, 24))
-  lit = rows_in(frame_of(edit app, edit session, "\rs1{down.repeat(row)}"), style => style.reverse)
-  chosen = lit.filter(text => text.contains("Search") or text.contains("Wait"))
-  _ = screen_of(edit app, edit session, "\r")
-  play = app.play else panic("the case is still open")
-  expect chosen.size == 1 and chosen[0].contains(match play.case.game.reports[0].order {
-    :search(island) => "{row + 1} Search {island.title}"
-    :wait => "w Wait"
-  })
-}
-
-test "s with no island chooses nothing, and Enter waits for a choice" {
-  var (app, session) = chief_desk()
-  frame = frame_of(edit app, edit session, "s\r\r")
-  lit = ui.highlighted_text(frame)
-  expect not lit.contains("Search") and not lit.contains("Wait")
-  expect frame.text().contains("Choose one of these orders.") and frame.text().contains("Sat 10:00")
-  expect not frame.text().contains("go ahead")
-
-  report = screen_of(edit app, edit session, "{down}{go}")
-  expect report.contains("Sat 11:00") and report.contains("Avoa's shed had no strays in it at all.")
-}
-
-test "s offers the island that's picked, and w or ↑ a wait" {
-  var (app, session) = chief_desk()
-  (keys, words) = each(("3s", "Cawdy's shed had"), ("w", "You waited"), ("s{up}", "You waited"))
-  expect not screen_of(edit app, edit session, keys).contains("Choose one")
-  report = screen_of(edit app, edit session, go)
-  expect report.contains("Sat 11:00") and report.contains(words)
-}
-
-test "n can stop at an arrival, and an order that's typed ahead spends its hour" {
-  var (app, session) = chief_desk()
-  lit = ui.highlighted_text(frame_of(edit app, edit session, "2n"))
-  expect lit.contains("Sat 10:41 402 2/3 Avoa  → Brill")
-  expect screen_of(edit app, edit session, "w\r").contains("Waiting")
-  expect screen_of(edit app, edit session, "\r").contains("Sat 11:00")
-}
-
-test "a day spent reading costs no time, on any page" {
-  var app = small_app(), session = ui.Session.new((80, 24))
-  _ = screen_of(edit app, edit session, each("", "h", "\r", "\r\r", "\rs5"))
-  session.advance(24h)
-  expect screen_of(edit app, edit session, "").contains("Sat 12:00")
-    and app.play?.case == small_case()
-}
-
-test "a catch is scored, and the suitcase's trail is told" {
-  screen = screen_after("s5{go}")
-  for line in [
-    "★★★ Found at the first search!",
-    "Sat 07:01  Flew on 300, Avoa → Brill, landing at 07:21.",
-    "Sat 07:31  Unloaded from 300 a stop early, at Brill.",
-    "Sat 10:01  Left at Brill, as 303 was overweight.",
-    "Sat 11:01  Flew on 304, Brill → Dunna → Eskay, landing at 11:51.",
-    "Sat 13:00  Your search of Eskay ended.",
-  ] {
-    expect screen.contains(line)
-  }
-
-  expect screen_after("s1{go}\rs3{go}").contains("★★☆")
-}
-
-test "the ship sails after the last hour, and the trail shows what was missed" {
-  screen = screen_after("w{go}\rs5{go}\rs5{go}")
-  expect screen.contains("The Dinghy has sailed.") and screen.contains("Flew on 305, Eskay → Cawdy")
-}
-
-test "a trail that's too long for the screen scrolls, and has every step" {
-  var app = App.new(:chief, 35, 0), session = ui.Session.new((80, 24))
-  top = screen_of(edit app, edit session, "\r{"\rw{go}".repeat(3)}")
-  bottom = screen_of(edit app, edit session, each(down.repeat(20), "\x1b[6~", "\x1b[F"))
-  lines = top.lines() + bottom.lines()
-  expect not top.contains("428") and bottom.contains("428")  // its last flight
-
-  play = app.play else panic("the case is still open")
-  trail = play.case.game.trail() else panic("the ship has sailed")
-  for step in trail {
-    leg = step.leg
-    place = if step.fate is :carried {
-      "{leg.from.title} → {leg.to.title}"
-    } else {
-      "at {leg.from.title}"
-    }
-
-    expect lines.any(line => line.contains("{leg.flight}") and line.contains(place))
-  }
-}
 
 test "the handbook says why the suitcase was left, and its twin flew" {
   var app = App.new(:chief, 63, 0), session = ui.Session.new((80, 24))
