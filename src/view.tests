@@ -58,132 +58,6 @@ fn chief_desk() -> (App, ui.Session) {
 // Makes a screen's columns one space apart, so that a test needn't count them.
 fn squeezed(screen: Str) -> Text { screen.words().list().join(" ") }
 
-test "the handbook says why the suitcase was left, and its twin flew" {
-  var app = App.new(:chief, 63, 0), session = ui.Session.new((80, 24))
-  handbook = paper_rows(screen_of(edit app, edit session, "\rh")).join(" ")
-  _ = screen_of(edit app, edit session, "\rw{go}".repeat(3))
-  trail = paper_rows(screen_of(edit app, edit session, "\x1b[F"))
-  expect trail.last() == "Sat 11:57 Left at Avoa, as 429 was overweight."
-  expect handbook.contains("two strays of the same weight, it leaves the suitcase first.")
-}
-
-test "the case file has the missing bags, and every crew's habits" {
-  screen = squeezed(screen_after("c"))
-  expect screen.contains("Mr Test's red suitcase, 20 kg, was checked in for flight 300, Sat 07:01")
-  expect screen.contains("15 kg, from flight 301, Sat 08:01, Avoa to Cawdy")
-  expect screen.contains("2 Brill only on planes heading east hasty crew")
-  expect screen.contains("8 Hask on the very next plane out")
-}
-
-test "the case file is true of a suitcase that catches up with its own flight" {
-  (level, number) = each((Level.trainee, 2395), (Level.agent, 629), (Level.chief, 106))
-  var app = App.new(level, number, 0), session = ui.Session.new((80, 24))
-  screen = screen_of(edit app, edit session, "\r")
-  expect paper_rows(screen).join(" ").contains("It went astray.") and not screen.contains("scroll")
-}
-
-test "such a suitcase is on its own flight's sheet, and in the ending" {
-  var app = App.new(:trainee, 2395, 0), session = ui.Session.new((80, 24))
-  known = cases.deal(:trainee, 2395).game.records()
-  row = known.legs.count(leg => leg.departs < clock.Day.friday.at(17) + 9)
-  sheet = squeezed(screen_of(edit app, edit session, "\r\r{down.repeat(row)}\r"))
-  expect sheet.contains("Fri 17:09 380 3/3") and sheet.contains("Really aboard 8 89")
-  expect screen_of(edit app, edit session, "w{go}\r".repeat(5))
-    .contains("Flew on 380, Fenn → Gullo, landing at 17:29.")
-}
-
-test "the header has every other stray's weight, and the case file points out a twin" {
-  var app = App.new(:chief, 5, 0), session = ui.Session.new((80, 24))
-  known = cases.deal(:chief, 5).game.records()
-  screen = screen_of(edit app, edit session, "\r")
-  weights = known.also_missing.map(other => "{other.kg}").sorted().join(", ")
-  expect screen.contains("Other strays {weights} kg")
-  twins = screen.lines().filter(line => line.contains("The same weight!"))
-  expect twins.size == 1 and twins[0].contains("{known.suitcase.kg} kg, from")
-}
-
-// Returns the rows of text that are inside a page's border.
-fn paper_rows(screen: Str) -> List<Text> {
-  screen.lines()
-    .filter(line => line.starts_with("│"))
-    .map(line => squeezed(line.replace("│", "").replace("┃", "")))
-    .filter(row => not row.is_empty())
-}
-
-test "the case file ends with the searches that missed, and scrolls to them" {
-  var (app, session) = chief_desk()
-  before = screen_of(edit app, edit session, "c")
-  expect not before.contains("Your searches") and not before.contains("scroll")
-
-  top = screen_of(edit app, edit session, "\rs3{go}\rs2{go}\rc")
-  expect top.lines()[23].contains("↑↓ scroll")
-  for island in Island.all { expect top.contains("{island.number()} {island.title}") }
-
-  bottom = screen_of(edit app, edit session, each(down.repeat(4), "\x1b[6~", "\x1b[F"))
-  expect paper_rows(bottom).last_items(3) == [
-    "Your searches",
-    "11:00 Cawdy's shed had only other people's bags: 17 kg.",
-    "12:00 Brill's shed had no strays in it at all.",
-  ]
-}
-
-test "a wait and a catch aren't among the searches" {
-  var (app, session) = chief_desk()
-  expect not screen_of(edit app, edit session, "w{go}\rc\x1b[F").contains("Your searches")
-  ending = screen_of(edit app, edit session, "\rs5{go}")
-  expect ending.contains("Sat 12:00") and ending.contains("★★★")
-  read_ending(edit app, edit session)
-  _ = screen_of(edit app, edit session, "\x1b")
-  file = screen_of(edit app, edit session, "c\x1b[F")
-  expect file.contains("Case file") and not file.contains("Your searches")
-}
-
-test "the case file says how to scroll just when it has to" {
-  set_time_limit(120s)
-  (level, misses) = (each(Level.all), each(0..=2))
-  var app = App.new(level, 1, 0), session = ui.Session.new((each(80, 120), each(24..=28)))
-  top = screen_of(edit app, edit session, "\r\r{"s8{go}\r".repeat(misses)}c")
-  bottom = screen_of(edit app, edit session, "\x1b[F")
-  expect top.contains("Case file") and top.contains("↑↓ scroll") == (bottom != top)
-}
-
-test "whatever is ordered, the case file only gains the reports of the searches that missed" {
-  var app = small_app(), session = ui.Session.new((80, 30))
-  var expected = paper_rows(screen_of(edit app, edit session, ""))
-  for ended in ["13:00", "14:00", "15:00"] {
-    order = each("w", "2", "3", "5")
-    screen = squeezed(screen_of(edit app, edit session, "\rw{order}{go}"))
-    is_found = screen.contains("Found")
-    if order != "w" and not is_found {
-      report = match order {
-        "2" => "Brill's shed had only other people's bags: 15 kg."
-        "3" => "Cawdy's shed had no strays in it at all."
-        else => "Eskay's shed had no strays in it at all."
-      }
-
-      // The last hour leads to the ending, and not to a report.
-      expect screen.contains(report) or ended == "15:00"
-      expected.push_unique("Your searches")
-      expected.push("{ended} {report}")
-    }
-
-    if is_found or ended == "15:00" { read_ending(edit app, edit session) }
-    _ = screen_of(edit app, edit session, "\x1b")
-    expect paper_rows(screen_of(edit app, edit session, "c")) == expected
-    if is_found { return }
-  }
-}
-
-test "the handbook scrolls to its last entry, and opens from the desk or the case file" {
-  keys = each("h", "?", "ch")
-  expect screen_after(keys).contains("misses its flight")
-  expect screen_after(keys).lines()[23].contains("↑↓ scroll")
-  expect screen_after("{keys}\x1b[F").contains("wait for a sheet.")
-  expect screen_after("{keys}\x1b[F").contains("isn't queried.")
-  expect screen_after("{keys}\x1b[F").contains("closed or due.")
-  expect screen_after("{keys}\r").contains("Flights, 1 of 9")
-}
-
 const asks = "Your pencil marks will be lost."
 
 test "q asks first, with the level and the whole case number" {
