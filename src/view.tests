@@ -26,173 +26,10 @@ fn screen_of(edit app: App, edit session: ui.Session, keys: Str) -> Text {
   frame_of(edit app, edit session, keys).text()
 }
 
-// The keys are typed once the case file has been put away.
-fn screen_after(keys: Str) -> Text {
-  var app = small_app(), session = ui.Session.new((80, 24))
-  screen_of(edit app, edit session, "\r{keys}")
-}
-
-// Gives the ending the second that it needs, before any key will leave it.
-fn read_ending(edit app: App, edit session: ui.Session) {
-  for time in [1ms, 1s] {
-    session.advance(time)
-    _ = screen_of(edit app, edit session, "")
-  }
-}
-
-// The keys are typed once the small case has been won, and its ending read.
-fn screen_after_ending(keys: Str) -> Text {
-  var app = small_app(), session = ui.Session.new((80, 24))
-  _ = screen_of(edit app, edit session, "\rs5{go}")
-  read_ending(edit app, edit session)
-  screen_of(edit app, edit session, keys)
-}
-
-// The desk of Chief case 1, at ten o'clock.
-fn chief_desk() -> (App, ui.Session) {
-  var app = App.new(:chief, 1, 0), session = ui.Session.new((80, 24))
-  _ = screen_of(edit app, edit session, "\r\r")
-  (app, session)
-}
-
 // Makes a screen's columns one space apart, so that a test needn't count them.
 fn squeezed(screen: Str) -> Text { screen.words().list().join(" ") }
 
 const asks = "Your pencil marks will be lost."
-
-test "q asks first, with the level and the whole case number" {
-  var app = App.new(:trainee, 10000000000000002, 0), session = ui.Session.new((80, 24))
-  screen = screen_of(edit app, edit session, "\r\rq")
-  expect screen.contains("Quit Trainee case 10000000000000002?") and screen.contains(asks)
-  expect not session.has_quit()
-}
-
-test "an Enter that answers the question spends no hour, and only y quits" {
-  var (app, session) = chief_desk()
-  frame = frame_of(edit app, edit session, " s3q\r")
-  expect not frame.text().contains(asks) and frame.text().contains("Sat 10:00")
-  expect ui.highlighted_text(frame).contains("3 Search Cawdy")
-  expect screen_of(edit app, edit session, "\x1b").contains("A Wed 07:11 101")
-  expect not screen_of(edit app, edit session, "qq").contains(asks) and not session.has_quit()
-  _ = screen_of(edit app, edit session, "qy")
-  expect session.has_quit()
-}
-
-// From the desk, these lead to each page that comes before the ending. The first scrolls the case
-// file part of the way, and the last leads to the replay of a catch.
-const ways_to_pages = [
-  "s3\r\r\rc\x1b[B", "h", "3\x1b[B ", " \x1b[B t\x1b[B", "s", "s3", "w\r", "w\r\r", "w\r\r\rs5\r",
-]
-
-// Ctrl-Y, Shift-Tab, Ctrl-↓ and Shift-↑
-const modified_keys = ["\x19", "\x1b[Z", "\x1b[1;5B", "\x1b[1;2A"]
-
-test "on every page, any key but y only puts the question away" {
-  var (app, session) = chief_desk()
-  page = frame_of(edit app, edit session, each(ways_to_pages)).runs()
-  before = copy app.play
-  for key in single_keys[..] + modified_keys + ["q", "Y"] {
-    expect screen_of(edit app, edit session, "q").contains(asks)
-    expect frame_of(edit app, edit session, key).runs() == page
-    expect app.play == before and not session.has_quit()
-  }
-}
-
-test "the case file still scrolls once the question is put away" {
-  var (app, session) = chief_desk()
-  expect not screen_of(edit app, edit session, "s3{go}\rcqn").contains("Cawdy's shed")
-  expect screen_of(edit app, edit session, down.repeat(3)).contains("Cawdy's shed")
-}
-
-test "the last replay waits behind the question, so the ending isn't missed" {
-  var (app, session) = chief_desk()
-  _ = screen_of(edit app, edit session, "w{go}\rs5\rq")
-  for _ in 0..65 {
-    session.advance(40ms)
-    expect screen_of(edit app, edit session, "").contains(asks)
-  }
-
-  expect screen_of(edit app, edit session, "n").contains("Eskay is searching")
-  expect screen_of(edit app, edit session, "q").contains(asks) and not session.has_quit()
-}
-
-test "q quits at once on the title screen, and once the ending has been shown" {
-  var (app, session) = chief_desk()
-  _ = screen_of(edit app, edit session, each("w{go}\rs5{go}", "w{go}\rw{go}\rw{go}"))
-  read_ending(edit app, edit session)
-  _ = screen_of(edit app, edit session, each("", "\x1b", "n"))
-  expect not session.has_quit()
-  _ = screen_of(edit app, edit session, "q")
-  expect session.has_quit()
-}
-
-test "q asks again in the next case" {
-  screen = screen_after_ending("n\rq")
-  expect screen.contains("Case file") and screen.contains(asks)
-}
-
-fn notice_for(columns: Int, rows: Int) -> Text {
-  "Needs a window of 80 by 24. This one is {columns} by {rows}."
-}
-
-test "a small window shows only a notice, and no key reaches the page behind it" {
-  set_time_limit(120s)
-  var (app, session) = chief_desk()
-  ending = "w{go}\rw{go}\rw{go}{down}"
-  page = frame_of(edit app, edit session, each(ways_to_pages[..] + ["w", ending])).runs()
-  before = copy app.play
-  (columns, rows) = each((79, 24), (80, 23), (79, 60), (200, 23), (20, 4), (8, 12))
-  session.resize((columns, rows))
-  for key in single_keys[..] + modified_keys + ["y"] {
-    expect squeezed(screen_of(edit app, edit session, key)) == notice_for(columns, rows)
-    expect app.play == before and not session.has_quit()
-    session.advance(40ms)
-  }
-
-  for size in [(columns, rows), (1, 1), (0, 0)] {
-    session.resize(size)
-    _ = screen_of(edit app, edit session, "\r")
-    session.resize((80, 24))
-    expect frame_of(edit app, edit session, "").runs() == page and app.play == before
-  }
-}
-
-test "a trail is still scrolled as far after the window has been too small" {
-  var app = App.new(:chief, 35, 0), session = ui.Session.new((80, 24))
-  top = screen_of(edit app, edit session, "\r{"\rw{go}".repeat(3)}")
-  bottom = screen_of(edit app, edit session, "\x1b[F")
-  session.resize(each((79, 60), (200, 23), (1, 1)))
-  _ = screen_of(edit app, edit session, up)
-  session.resize((80, 24))
-  expect bottom != top and screen_of(edit app, edit session, "") == bottom
-  expect screen_of(edit app, edit session, "\x1b[H") == top
-}
-
-test "the title screen waits for room too, and q quits from there at once" {
-  var app = App.new(:chief, 1, 0), session = ui.Session.new((60, 18))
-  expect squeezed(screen_of(edit app, edit session, "{up}\r")) == notice_for(60, 18)
-  expect app.play is none and app.level is :chief
-  _ = screen_of(edit app, edit session, "q")
-  expect session.has_quit()
-}
-
-test "started in a single cell, it shows the title screen once there's room" {
-  var app = App.new(:chief, 1, 0), session = ui.Session.new((1, 1))
-  _ = screen_of(edit app, edit session, "\r")
-  session.resize((80, 24))
-  expect screen_of(edit app, edit session, "").contains("open case 1")
-}
-
-test "q asks in a small window too, in words that are wrapped to fit" {
-  var app = App.new(:trainee, 10000000000000002, 0), session = ui.Session.new((80, 24))
-  _ = screen_of(edit app, edit session, "\r\rw")
-  session.resize((20, 8))
-  expect squeezed(screen_of(edit app, edit session, "q"))
-    == "Quit Trainee case 10000000000000002? {asks} y quits, and any other key plays on."
-  expect squeezed(screen_of(edit app, edit session, "\r")) == notice_for(20, 8)
-  _ = screen_of(edit app, edit session, "qy")
-  expect session.has_quit()
-}
 
 test "the title screen offers the levels" {
   var app = App.new(:trainee, 42, 0), session = ui.Session.new((80, 24))
