@@ -167,8 +167,9 @@ pub fn Player.reads(self, words: Str) -> Bool {
 
 pub fn squeezed(text: Str) -> Text { text.words().list().join(" ") }
 
-// Says whether this is in something that's highlighted.
-pub fn Player.is_on(self, text: Str) -> Bool { ui.highlighted_text(@frame).contains(text) }
+pub fn Player.highlighted(self) -> Text { ui.highlighted_text(@frame) }
+
+pub fn Player.is_on(self, text: Str) -> Bool { @highlighted().contains(text) }
 
 // Returns the date and the island that are picked.
 pub fn Player.filters(self) -> Text {
