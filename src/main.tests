@@ -3,6 +3,7 @@ import sockets { FakeSignals }
 import system { FakeEnv, FakeLog, FakeStdin, FakeStdout }
 import unix { FakeTerminal }
 import extra/tui
+import /test/keys { ctrl_c, enter }
 
 with Env = FakeEnv.new(),
   Log = FakeLog.new(),
@@ -14,7 +15,7 @@ with Env = FakeEnv.new(),
 test "q and y quit a case, and the terminal is put back" {
   // If a key were lost, the program would rightly keep running.
   run_as_written()
-  Stdin.after(1s, "\r")
+  Stdin.after(1s, enter)
   Stdin.after(2s, "qy")
   expect main() == 0 and Terminal.mode is :normal
   expect Stdout.out.contains("Case file")
@@ -22,13 +23,13 @@ test "q and y quit a case, and the terminal is put back" {
 
 test "Ctrl-C never asks, and isn't a success" {
   run_as_written()
-  Stdin.after(1s, each("", "\r", "\rq") + "\x03")
+  Stdin.after(1s, each(ctrl_c, "{enter}{ctrl_c}", "{enter}q{ctrl_c}"))
   expect main() == 130
 }
 
 test "the terminal is put back after SIGTERM" {
   run_as_written()  // If the signal were lost, the program would rightly keep running.
-  if each(false, true) { Stdin.after(500ms, each("\r", "\rq")) }
+  if each(false, true) { Stdin.after(500ms, each(enter, "{enter}q")) }
   Signals.after(1s, :term)
   _ = main()
   expect Terminal.mode is :normal and Signals.exit_signal == :term
@@ -45,8 +46,8 @@ test "a small window opens no case, and q or Ctrl-C leaves it at once" {
   run_as_written()
   Terminal.columns = 60
   Terminal.rows = 18
-  (key, exit_code) = each(("q", 0), ("\x03", 130))
-  Stdin.after(1s, "\r")
+  (key, exit_code) = each(("q", 0), (ctrl_c, 130))
+  Stdin.after(1s, enter)
   Stdin.after(2s, key)
   expect main() == exit_code and Terminal.mode is :normal
   expect last_screen().trim() == "Needs a window of 80 by 24. This one is 60 by 18."
@@ -70,7 +71,7 @@ test "it says so if there's no terminal" {
 test "the command line picks the case" {
   run_as_written()
   Env.arguments = ["--level", "chief", "--case", "77"]
-  Stdin.after(1s, "\r")
+  Stdin.after(1s, enter)
   Stdin.after(2s, "qy")
   expect main() == 0 and Stdout.out.contains("Chief case 77")
 }

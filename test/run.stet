@@ -4,17 +4,20 @@ import exec
 import net
 import tasks
 import extra/tui
+import ./keys { end, enter, esc, space }
 
 // What to type, and what the screen then shows.
-const steps = [
+const steps: List<(Text, Text)> = [
   ("", "open case 2027"),
-  ("\r", "Mrs Okafor's battered suitcase"),
-  ("\r4\x1b[F\r", "Dunna → Fenn  18:33  +2 +43"),
-  ("f t", "Trail ends at"),
+  (enter, "Mrs Okafor's battered suitcase"),
+  ("{enter}4{end}{enter}", "Dunna → Fenn  18:33  +2 +43"),
+  ("f{space}t", "Trail ends at"),
   ("q", "Quit Agent case 2027?"),
-  ("\rt0s\r", "Choose one of these orders."),
-  ("w\r", "The ship sails in 3 hours"),
-  ("\rs5\r\x1bnn", "Found at the first search!"),      // Each n is too soon to put the case away.
+  ("{enter}t0s{enter}", "Choose one of these orders."),
+  ("w{enter}", "The ship sails in 3 hours"),
+
+  // Esc skips the replay, and each n is too soon to put the case away.
+  ("{enter}s5{enter}{esc}nn", "Found at the first search!"),
   ("", "0 of its 8 legs, and 1 that it didn't fly."),  // Its booked first leg left it behind.
 ]
 
