@@ -30,3 +30,24 @@ test "the hour is replayed on the chart, and then the report comes by itself" {
   player.wait(34 * 40ms)
   expect player.sees("Brill's shed had") and player.play().case.game.hours_left == 2
 }
+
+test "the replay shows just the planes that are in the air, each facing its way" {
+  var player = Player.at_desk(:chief, 1).after(start_waiting)
+  player.wait(45 * 40ms)
+  screen = player.screen()
+  expect player.sees("Sat 10:45") and screen.count("►") == 2 and screen.count("◄") == 1
+  for plane in ["477►", "402►", "◄428"] { expect player.sees(plane) }
+}
+
+test "the desk's chart has a hill above each name, once the window has 29 rows" {
+  expect not Player.at_desk(:chief, 1, (80, 28)).sees("▁")
+
+  screen = Player.at_desk(:chief, 1, (80, 29)).screen()
+  chart = screen.lines()[17..].filter_map(line => line.cut_text("││").1)
+  for island in Island.all {
+    label = "{island.number()} {island.title}"
+    row = chart.find_where(line => line.contains(label)) else panic("it has every island")
+    column = chart[row].cut_text(label).0.char_count()
+    expect chart[row - 1].char_list()[column..column + 6].all(cell => cell is '▁'..='▇')
+  }
+}

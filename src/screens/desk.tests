@@ -1,5 +1,5 @@
 // The desk's filters, its list of flights, the load sheet and the key line.
-import /test/keys { down, enter, esc, space }
+import /test/keys { down, end, enter, esc, page_down, page_up, space }
 import ./player { Player, search }
 
 test "a digit narrows the flights to one island" {
@@ -77,4 +77,12 @@ test "the desk's key line offers a wait until the case is over" {
   player.read_ending()
   player.press(esc)
   expect player.row(23) == " Enter open  Space mark  n now  s ending  c case  h handbook  q quit"
+}
+
+test "Page Down and Page Up move ten flights, and stop at the end" {
+  var player = Player.at_desk(:chief, 1)
+  for (key, row) in [(page_down, 11), (page_down, 21), (page_up, 11), (end, 60), (page_down, 60)] {
+    player.press(key)
+    expect player.sees("Flights, {row} of 60")
+  }
 }

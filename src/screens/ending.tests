@@ -19,6 +19,29 @@ test "a catch is scored, and the suitcase's trail is told" {
   expect desk.after(search(:avoa) + close_report + search(:cawdy)).sees("★★☆")
 }
 
+test "a catch at the second search earns two stars, and the suitcase reaches its owner" {
+  player = Player.at_desk(:agent, 2027).after(search(:avoa) + close_report + search(:eskay))
+  expect player.sees("★★☆ Found at the second search.")
+  expect player.reads(
+    "A launch races the battered suitcase out to the Coral Queen. Mrs Okafor opens it on the gangway, and it's all there: nine pairs of dancing shoes."
+  )
+}
+
+test "a later catch earns one star, even as the ship sails" {
+  var player = Player.at_desk(:agent, 2027)
+  player.press("{search(:avoa)}{close_report}".repeat(3) + search(:gullo))
+  expect player.reads("Sat 13:00 The Coral Queen sails at 13:00")
+  expect player.sees("★☆☆ Found, after turning the islands upside down.")
+}
+
+test "if the ship sails first, its owner goes without the suitcase" {
+  player = Player.at_desk(:agent, 2027).after(pass_hours(4))
+  expect player.sees("The Coral Queen has sailed.")
+  expect player.reads(
+    "Mrs Okafor waves from the rail in yesterday's clothes. The battered suitcase has a holiday of its own, with nine pairs of dancing shoes."
+  )
+}
+
 test "the ship sails after the last hour, and the trail shows what was missed" {
   var player = Player.at_small_desk()
   player.press(pass_hours(1) + search(:eskay) + close_report + search(:eskay))

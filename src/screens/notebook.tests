@@ -101,6 +101,17 @@ test "a leg is queried if it's too early, or against the crew's habit" {
   }
 }
 
+test "the notebook says how to mark a leg, and explains a first one that's against the habit" {
+  var player = Player.at_desk(:chief, 1).after("t")
+  expect player.sees("No legs yet. At the desk, Space marks one for this bag.")
+  player.press(esc)
+  player.mark(["156 1/3"])
+  player.press("t")
+  expect player.is_on("Wed 14:13 156 1/3") and player.notes() == ["156 1/3 habit"]
+  expect player.sees("1 of 1") and player.sees("Trail ends at Avoa, Wed 14:43")
+  expect player.sees("Cawdy sends strays only on flights passing through, and this isn't one.")
+}
+
 test "a trail that skips planes isn't queried, even onto the twin's leg" {
   var player = Player.at_desk(:chief, 1)
   player.mark(["129 1/3", "206 1/3"])
