@@ -7,8 +7,8 @@ import screen_io { ScreenIo }
 import terminal
 import extra/term_ui as ui
 import ./app { App }
+import ./events
 import ./levels { Level }
-import ./view
 
 // Search an island airline's load sheets for a lost bag.
 data Options {
@@ -27,7 +27,9 @@ fn run_on_screen(edit app: App) -> ui.Ending {
     ui.run(
       edit app,
       ui.Options { uses_mouse: false, uses_alt: false },
-      (edit draft, edit provider) => with ui.View = edit provider { view.show(edit draft) },
+      (edit draft, edit provider) => with ui.View = edit provider {
+        events.handle_and_draw(edit draft)
+      },
     )
   })
 

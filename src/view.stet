@@ -1,7 +1,5 @@
-// What the screen shows. Keys go to the App, and the pages in view/ only read it.
+// What the screen shows. This and the pages in view/ only read the App.
 import extra/term_ui as ui
-import extra/tui { Event }
-import ./airline { Airline }
 import ./app { App }
 import ./play { Play }
 import ./view/chart
@@ -17,84 +15,21 @@ import ./view/sheet
 import ./view/title
 import ./view/window
 
-const time_per_replayed_minute = 40ms
+pub fn show(app: App, columns: Size, rows: Size) {
+  has_room = window.has_room(columns, rows)
 
-pub fn show(edit app: App) {
-  claim never uses App.open except [App.press]
-
-  // No page looks ahead by flying the planes on a copy of the case.
-  claim never uses Airline.run_for except [App.press]
-
-  // Nothing presses a key or quits, except as `take_key` claims.
-  claim never uses App.press except [take_key]
-  claim never uses ui.quit except [take_key]
-
-  // Nothing times the ending, except as `watch_ending` claims.
-  claim never uses App.time_ending except [watch_ending]
-  claim never uses Play.add_ending_time except [watch_ending]
-
-  ui.with_size((columns, rows) => {
-    has_room = window.has_room(columns, rows)
-    watch_ending(edit app, has_room)
-    ui.intercept_keys(event => take_key(edit app, event, has_room))
-
-    // A replay waits while it's covered, so that it can't lead to an ending that isn't seen.
-    is_replaying = app.play?.page is some(:passing(_, _)) and not is_covered(app, has_room)
-    if is_replaying and ui.every("replay", time_per_replayed_minute) { app.tick() }
-
-    // A page that isn't drawn forgets how far it was scrolled, so it's given no rows instead.
-    ui.column(height: if has_room { :fill } else { :fixed(0) }, () => {
-      if app.play is some(play) { draw(play) } else { title.page(app.level, app.number) }
-    })
-
-    if app.play is some(play) and app.is_asking {
-      if has_room { question.dialog(play.case) } else { question.unframed(play.case) }
-    } else if not has_room {
-      window.notice(columns, rows)
-    } else if app.play is some(play) {
-      draw_dialog(play)
-    }
+  // A page that isn't drawn forgets how far it was scrolled, so it's given no rows instead.
+  ui.column(height: if has_room { :fill } else { :fixed(0) }, () => {
+    if app.play is some(play) { draw(play) } else { title.page(app.level, app.number) }
   })
-}
 
-fn is_covered(app: App, has_room: Bool) -> Bool { app.is_asking or not has_room }
-
-// Runs the ending's clock while it's on the screen. This has to come before the keys.
-fn watch_ending(edit app: App, has_room: Bool) {
-  claim if app.ending_timed_at is not none {
-    app.play?.page is some(:ending) and has_room and not app.is_asking
+  if app.play is some(play) and app.is_asking {
+    if has_room { question.dialog(play.case) } else { question.unframed(play.case) }
+  } else if not has_room {
+    window.notice(columns, rows)
+  } else if app.play is some(play) {
+    draw_dialog(play)
   }
-
-  // Keys that arrive together are all handled before a frame is drawn, however long that takes. A
-  // timer only fires after that frame, so it's a timer that starts the clock.
-  is_in_view = app.play?.page is some(:ending)
-    and not is_covered(app, has_room)
-    and (app.ending_timed_at is not none or ui.every("ending drawn", 1ms))
-  app.time_ending(ui.elapsed(), is_in_view)
-}
-
-// Returns false if the widgets and the event loop should see this event too.
-fn take_key(edit app: App, event: Event, has_room: Bool) -> Bool {
-  // The App only gets the key that was typed, and never gets it twice.
-  claim before App.press(_, pressed, is_shown) {
-    event == :key(pressed, :plain) and is_shown == has_room
-  }
-
-  claim App.press.calls.size <= 1
-  claim if not app.has_quit { ui.quit never called }
-
-  :key(key, mods) = event else return false
-  if mods is not :plain {
-    app.play_on()
-    return false
-  }
-
-  was_covered = is_covered(app, has_room)
-  app.press(key, has_room)
-  if app.has_quit { ui.quit() }
-
-  // A page of text scrolls by itself, so it has to see these too.
-  was_covered or key is not :up | :down | :page_up | :page_down | :home | :end
 }
 
 fn draw(play: Play) {

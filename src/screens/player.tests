@@ -4,11 +4,11 @@ import extra/tui { Frame, Style }
 import /src/app { App }
 import /src/cases { Case }
 import /src/clock
+import /src/events
 import /src/helpers { small_case }
 import /src/islands { Island }
 import /src/levels { Level }
 import /src/play { Play }
-import /src/view
 import /test/keys { down, enter, home, right, space }
 
 // Words that tell one page from another.
@@ -68,7 +68,9 @@ pub fn Player.at_small_desk() -> Player { Player.with_case(small_case()).after(e
 
 pub fn Player.draw(edit self) {
   edit app = @app
-  @frame = @session.render((edit provider) => with ui.View = edit provider { view.show(edit app) })
+  @frame = @session.render((edit provider) => with ui.View = edit provider {
+    events.handle_and_draw(edit app)
+  })
 
   // Nothing is ever cut short in a window that's large enough, but a long case number at its top.
   if @frame.columns >= 80 and @frame.rows >= 24 {
