@@ -1,9 +1,20 @@
 // The whole program's state: the title screen, and the case that's being played.
+//
+// A key that was meant for the last replay mustn't take the ending away unseen. So the ending is
+// held until it has been on the screen for a second in all, and that has three parts:
+// 1. Before any key is handled, `events.time_ending` works out whether the ending is in view.
+// 2. It tells `App.run_stopwatch`, so `App.stopwatch` only runs while it is. Each case starts with
+//    a new stopwatch.
+// 3. `App.press` goes by `App.has_shown_ending`. Until that's true, q asks first, and the ending
+//    ignores every other key.
 import random { Rng }
 import extra/tui { Key }
 import ./cases { Case }
 import ./levels { Level }
 import ./play { Play }
+import ./stopwatch { Stopwatch }
+
+const time_to_show_ending = 1s
 
 // `level` and `number` name the case that the title screen offers.
 pub type App {
@@ -12,7 +23,7 @@ pub type App {
   pub readonly play: Play? = none,
   pub readonly is_asking: Bool = false,  // whether the player really means to quit
   pub readonly has_quit: Bool = false,
-  pub readonly ending_timed_at: Duration? = none,  // the last reading, while the ending is in view
+  pub readonly stopwatch: Stopwatch = Stopwatch.new(),  // how long this case's ending was in view
   rng: Rng,
 }
   claim every pub method except [press, open] { @play?.case == (old @play)?.case }
@@ -21,6 +32,11 @@ pub type App {
   claim every pub method except [press] {
     @has_quit == old @has_quit and (old @is_asking or not @is_asking)
   }
+
+  // The ending has no time until the last replay is over. Only `run_stopwatch` gives it any, and
+  // `press` claims that no key does.
+  claim if @play is some(play) and not play.is_played_out() { @stopwatch.total == 0s }
+  claim every pub method except [press, open, run_stopwatch] { @stopwatch == old @stopwatch }
 
 pub fn App.new(level: Level, number: Size?, seed: Int) -> App {
   var rng = random.new(seed)
@@ -35,7 +51,7 @@ pub fn App.press(edit self, key: Key, has_room: Bool) {
   // Until its ending has been on the screen for a second, a case is only lost by a y that answers
   // the question.
   spec is_yes = old @is_asking and key is :char('y')
-  spec is_mid_case = old @play is some(before) and before.ending_time < 1s
+  spec is_mid_case = old @play is not none and (old @stopwatch).total < 1s
   claim if is_mid_case and not is_yes { @play is not none and @has_quit == old @has_quit }
 
   // q asks in the middle of a case, and otherwise quits. Any answer puts the question away.
@@ -49,15 +65,20 @@ pub fn App.press(edit self, key: Key, has_room: Bool) {
     @play == old @play and @level == old @level and @number == old @number
   }
 
-  // A case is only put away by n at an ending that's been shown. Any other key is pressed in it,
-  // once.
+  // An ending ignores keys until it has been shown, and then n there puts the case away. Any other
+  // key is pressed in the case, once.
   claim if reaches_game and old @play is some(before) {
-    if before.page is :ending and not is_mid_case and key is :char('n') {
+    if before.page is :ending and is_mid_case {
+      @play == old @play
+    } else if before.page is :ending and key is :char('n') {
       @play is none
     } else {
       @play == before.after(key)
     }
   }
+
+  // No key changes a case's stopwatch.
+  claim if old @play is not none { @stopwatch == old @stopwatch }
 
   // Enter on the title screen opens the case that's offered, just as it was dealt.
   claim if reaches_game and old @play is none {
@@ -68,11 +89,7 @@ pub fn App.press(edit self, key: Key, has_room: Bool) {
     @is_asking = false
     if key is :char('y') { @has_quit = true }
   } else if key is :char('q') {
-    if @play is some(play) and not play.has_shown_ending() {
-      @is_asking = true
-    } else {
-      @has_quit = true
-    }
+    if @play is not none and not @has_shown_ending() { @is_asking = true } else { @has_quit = true }
   } else if has_room {
     @press_in_game(key)
   }
@@ -82,8 +99,9 @@ pub fn App.press(edit self, key: Key, has_room: Bool) {
 pub fn App.play_on(edit self) { @is_asking = false }
 
 fn App.press_in_game(edit self, key: Key) {
+  if @is_at_ending() and not @has_shown_ending() { return }
   edit play = @play else return @press_on_title(key)
-  if play.page is :ending and play.has_shown_ending() and key is :char('n') {
+  if play.page is :ending and key is :char('n') {
     @play = none
     @number = draw_number(edit @rng)
   } else {
@@ -100,29 +118,30 @@ fn App.press_on_title(edit self, key: Key) {
   }
 }
 
-pub fn App.open(edit self, take case: Case) { @play = Play.new(case) }
+pub fn App.open(edit self, take case: Case) {
+  @play = Play.new(case)
+  @stopwatch = Stopwatch.new()
+}
 
 pub fn App.tick(edit self) {
   if edit @play is some(play) { play.tick() }
 }
 
-// Counts the time since the last call, if the ending was in view then. `is_in_view` says whether it
-// is from now on.
-pub fn App.time_ending(edit self, now: Duration, is_in_view: Bool) {
+pub fn App.is_at_ending(self) -> Bool { @play?.page is some(:ending) }
+
+// `is_in_view` says whether the ending is on the screen from now on.
+pub fn App.run_stopwatch(edit self, now: Duration, is_in_view: Bool) {
   // The ending gets just the time that has passed, and none from while it was out of view.
-  claim if old @play is some(before) and @play is some(after) {
-    passed = if old @ending_timed_at is some(then) and before.page is :ending {
-      now - then
-    } else {
-      0s
-    }
-
-    after.ending_time == before.ending_time + passed
+  spec was = old @stopwatch
+  spec passed = if was.last_reading is some(then) and old @play?.page is some(:ending) {
+    now - then
+  } else {
+    0s
   }
 
-  if @ending_timed_at is some(then) and edit @play is some(play) {
-    play.add_ending_time(now - then)
-  }
+  claim @stopwatch.total == was.total + passed
 
-  @ending_timed_at = if is_in_view { now } else { none }
+  if @is_at_ending() { @stopwatch.take_reading(now, is_in_view) } else { @stopwatch.stop() }
 }
+
+fn App.has_shown_ending(self) -> Bool { @stopwatch.total >= time_to_show_ending }

@@ -11,7 +11,7 @@ test "n leads to a new case, but only from an ending" {
     for key in [Key.enter, :char('w'), :enter, :enter] { app.press(key, has_room: true) }
   }
 
-  for now in [0s, 1s] { app.time_ending(now, is_in_view: true) }
+  for now in [0s, 1s] { app.run_stopwatch(now, is_in_view: true) }
   app.press(:char('n'), has_room: true)
   expect app.play is none and app.level is :trainee and app.number != 42
 }

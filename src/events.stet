@@ -3,7 +3,6 @@ import extra/term_ui as ui
 import extra/tui { Event }
 import ./airline { Airline }
 import ./app { App }
-import ./play { Play }
 import ./view
 import ./view/window
 
@@ -20,13 +19,12 @@ pub fn handle_and_draw(edit app: App) {
   claim never uses App.press except [take_key]
   claim never uses ui.quit except [take_key]
 
-  // Nothing times the ending, except as `watch_ending` claims.
-  claim never uses App.time_ending except [watch_ending]
-  claim never uses Play.add_ending_time except [watch_ending]
+  // Nothing times the ending, except as `time_ending` claims.
+  claim never uses App.run_stopwatch except [time_ending]
 
   ui.with_size((columns, rows) => {
     has_room = window.has_room(columns, rows)
-    watch_ending(edit app, has_room)
+    time_ending(edit app, has_room)
     ui.intercept_keys(event => take_key(edit app, event, has_room))
 
     // A replay waits while it's covered, so that it can't lead to an ending that isn't seen.
@@ -39,18 +37,19 @@ pub fn handle_and_draw(edit app: App) {
 
 fn is_covered(app: App, has_room: Bool) -> Bool { app.is_asking or not has_room }
 
-// Runs the ending's clock while it's on the screen. This has to come before the keys.
-fn watch_ending(edit app: App, has_room: Bool) {
-  claim if app.ending_timed_at is not none {
+// Runs the App's stopwatch while the ending is in view, as the top of app.stet explains. This has
+// to come before the keys.
+fn time_ending(edit app: App, has_room: Bool) {
+  claim if app.stopwatch.last_reading is not none {
     app.play?.page is some(:ending) and has_room and not app.is_asking
   }
 
   // Keys that arrive together are all handled before a frame is drawn, however long that takes. A
-  // timer only fires after that frame, so it's a timer that starts the clock.
-  is_in_view = app.play?.page is some(:ending)
+  // timer only fires after that frame, so it's a timer that starts the stopwatch.
+  is_in_view = app.is_at_ending()
     and not is_covered(app, has_room)
-    and (app.ending_timed_at is not none or ui.every("ending drawn", 1ms))
-  app.time_ending(ui.elapsed(), is_in_view)
+    and (app.stopwatch.is_running() or ui.every("ending drawn", 1ms))
+  app.run_stopwatch(ui.elapsed(), is_in_view)
 }
 
 // Returns false if the widgets and the event loop should see this event too.

@@ -9,7 +9,6 @@ import ./notebook
 import ./tally { Tally }
 
 const rows_per_page = 10
-const time_to_show_ending = 1s
 
 pub type Page =
   | case_file
@@ -28,9 +27,8 @@ pub type Play {
   pub readonly case: Case,
   pub readonly desk: Desk,
   pub readonly page: Page = :case_file,
-  pub readonly dead_end: DeadEnd? = none,   // where the last key found no plane to follow
-  pub readonly tally: Tally? = none,        // of the marks as they were when the case ended
-  pub readonly ending_time: Duration = 0s,  // how long the ending has been on the screen, in all
+  pub readonly dead_end: DeadEnd? = none,  // where the last key found no plane to follow
+  pub readonly tally: Tally? = none,       // of the marks as they were when the case ended
 }
   // The ending, which gives the trail away, is only shown once the case is over.
   claim if @page is :ending { @case.game.is_found or @case.game.hours_left == 0 }
@@ -38,10 +36,6 @@ pub type Play {
 
   // Orders are only offered while it's open, so no later Enter can count the marks again.
   claim if @page is :ordering(_) { not @case.game.is_found and @case.game.hours_left > 0 }
-
-  // No key adds to the ending's time, and it has none until the last replay is over.
-  claim every pub method except [add_ending_time] { @ending_time == old @ending_time }
-  claim if @case.game.status() is :searching or @page is :passing(_, _) { @ending_time == 0s }
 
 pub fn Play.new(take case: Case) -> Play {
   Play { desk: Desk.new(clock.day_of(case.game.records().suitcase.departs)), case }
@@ -85,10 +79,13 @@ pub fn Play.press(edit self, key: Key) {
     if old @page is :ordering(none) { @page is :ordering(none) } else { @page is not :ordering(_) }
   }
 
-  // No key leaves the ending until it has been on the screen for a second, and then Esc does.
+  // Only Esc leaves the ending. The App holds that back until the ending has been shown.
   claim if old @page is :ending {
-    @page == if key is :escape and @ending_time >= 1s { :desk } else { :ending }
+    @page == if key is :escape { :desk } else { :ending }
   }
+
+  // A case that's over stays over, and is never replayed again.
+  claim if (old self).is_played_out() { @is_played_out() }
 
   // The tally is fixed once the case is over.
   claim if (old @case).game.status() is not :searching { @tally == old @tally }
@@ -111,7 +108,7 @@ pub fn Play.press(edit self, key: Key) {
     :ordering(chosen) => @press_in_order(chosen, key)
     :passing(_, _) => @end_replay()
     :report => if key is :enter | :escape { @page = :desk }
-    :ending => if key is :escape and @has_shown_ending() { @page = :desk }
+    :ending => if key is :escape { @page = :desk }
   }
 }
 
@@ -134,11 +131,10 @@ fn Play.end_replay(edit self) {
   @page = if @case.game.status() is :searching { :report } else { :ending }
 }
 
-pub fn Play.add_ending_time(edit self, time: Duration) {
-  if @page is :ending { @ending_time += time }
+// Says whether the case is over, and its last replay too.
+pub spec fn Play.is_played_out(self) -> Bool {
+  (@case.game.is_found or @case.game.hours_left == 0) and @page is not :passing(_, _)
 }
-
-pub fn Play.has_shown_ending(self) -> Bool { @ending_time >= time_to_show_ending }
 
 // The time that the screen shows, which is behind the game's during a replay.
 pub fn Play.shown_time(self) -> Minute {

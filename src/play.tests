@@ -27,8 +27,7 @@ test "Enter carries out the order that's chosen" {
 }
 
 test "the records can be read after the ending, but no more orders given" {
-  var ended = after_keys([:char('s'), :char('5'), :enter, :enter])
-  ended.add_ending_time(1s)
+  ended = after_keys([:char('s'), :char('5'), :enter, :enter])
   expect ended.after(:escape).page is :desk
   expect ended.after(:escape).after(:char(each('w', 's'))).page is :ending
 }
