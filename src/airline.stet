@@ -1,6 +1,6 @@
 // The airline at work. It knows where every bag is, and writes a load sheet as each plane leaves.
 import ./clock { Minute }
-import ./handling { Bag, Fate }
+import ./handling { Bag, BagNumber, Fate, the_suitcase }
 import ./history
 import ./islands { Island }
 import ./records { Booking, Records }
@@ -9,9 +9,8 @@ import ./timetable { Leg }
 // One departure that affected the suitcase.
 pub data Step { leg: Leg, fate: Fate }
 
-// A crew's slip: if it can, it unloads this bag just before this leg. Bags are numbered from the
-// suitcase, through the other missing ones, to the rest.
-pub data Mistake { leg: Size, bag: Size }
+// A crew's slip: if it can, it unloads this bag just before this leg.
+pub data Mistake { leg: Size, bag: BagNumber }
 
 pub type Airline {
   pub readonly records: Records,
@@ -47,17 +46,18 @@ pub fn Airline.new(
   require every leg in records.legs { 0 <= leg.departs < leg.lands }
   require every i in 1..records.legs.size { records.legs[i - 1].departs < records.legs[i].departs }
 
-  bookings = [records.suitcase] + records.also_missing + others
+  bookings = records.missing() + others
   bags = bookings.map(booking => booking.at_check_in())
   proof history.begins(records, bags)
   Airline { records, bags, mistakes }
 }
 
-pub fn Airline.suitcase(self) -> Bag { @bags[0] }
+pub fn Airline.suitcase(self) -> Bag { @bags[the_suitcase] }
 
 // Returns the weights of the other bags in an island's shed.
 pub fn Airline.others_in_shed(self, island: Island) -> List<Int> {
-  @bags[1..].filter(bag => bag.is_in_shed(island, @now)).map(bag => bag.kg)
+  others = @bags[the_suitcase + 1..]
+  others.filter(bag => bag.is_in_shed(island, @now)).map(bag => bag.kg)
 }
 
 pub fn Airline.run_for(edit self, minutes: Size) {
@@ -113,7 +113,8 @@ fn Airline.fly_next(edit self) {
   (sheet, fates) = handling.fly(edit @bags, leg, @records.crews.at(leg.from), mistaken)
   @records.sheets.push(sheet)
   @now = leg.departs + 1
-  if fates[0] is not :untouched { @trail.push(Step { leg, fate: fates[0] }) }
+  fate = fates[the_suitcase]
+  if fate is not :untouched { @trail.push(Step { leg, fate }) }
   proof history.goes_on(old @records, old @bags, old @trail, fates, @records, @bags, @trail)
 }
 

@@ -1,19 +1,19 @@
 // The player's place in the records: the filters, the cursor and the pencil marks. A desk is only
 // ever given the records to read, so nothing done here can cost time.
 import ./clock { Day, Minute }
+import ./handling { BagNumber, the_suitcase }
 import ./islands { Island }
 import ./records { Booking, Records }
 import ./timetable { Leg }
 
-data Mark { bag: Size, leg: Size }
+data Mark { bag: BagNumber, leg: Size }
 
-// Legs are known by their positions in the records, and bags by theirs in the case file. A filter
-// that's none lets everything through.
+// Legs are known by their positions in the records. A filter that's none lets everything through.
 pub type Desk {
   pub readonly day: Day?,
   pub readonly island: Island? = none,
   pub readonly opened: Set<Size> = Set(),
-  pub readonly pencil: Size = records.the_suitcase,  // the bag that's being marked
+  pub readonly pencil: BagNumber = the_suitcase,  // the bag that's being marked
   marks: Set<Mark> = Set(),
   cursor: Size = 0,  // The filters may hide this leg, and then the next that they show stands in.
 }
@@ -101,15 +101,15 @@ pub fn Desk.take_next_pencil(edit self, known: Records) {
 
 pub fn Desk.pencil_bag(self, known: Records) -> Booking { known.missing()[@pencil] }
 
-pub fn Desk.has_mark(self, bag: Size, leg: Size) -> Bool { @marks.has(Mark { bag, leg }) }
+pub fn Desk.has_mark(self, bag: BagNumber, leg: Size) -> Bool { @marks.has(Mark { bag, leg }) }
 
 // Returns the bags that are marked on a leg, in the case file's order.
-pub fn Desk.marked_bags(self, known: Records, leg: Size) -> List<Size> {
+pub fn Desk.marked_bags(self, known: Records, leg: Size) -> List<BagNumber> {
   positions(known.missing().size).filter(bag => @has_mark(bag, leg))
 }
 
 // Returns the legs that are marked for a bag, in order of departure.
-pub fn Desk.marked_legs(self, known: Records, bag: Size) -> List<Size> {
+pub fn Desk.marked_legs(self, known: Records, bag: BagNumber) -> List<Size> {
   positions(known.legs.size).filter(leg => @has_mark(bag, leg))
 }
 

@@ -27,12 +27,10 @@ pub fn airline(edit rng: Rng, level: Level) -> Airline {
   missing = mishaps.map(mishap => mishap.booking)
   others = ordinary_bookings(edit rng, legs)
   set_limits(edit rng, edit legs, missing + others, mishaps)
-  mistakes = plan_mistakes(edit rng, legs, mishaps)
-  Airline.new(
-    Records { legs, crews, suitcase: missing[0], also_missing: missing[1..] },
-    others,
-    mistakes,
-  )
+  also_missing = missing[1..].sorted_by(booking => booking.kg)
+  known = Records { legs, crews, suitcase: missing[0], also_missing }
+  mistakes = plan_mistakes(edit rng, known, mishaps)
+  Airline.new(known, others, mistakes)
 }
 
 fn hire_crews(edit rng: Rng) -> Crews {
@@ -122,10 +120,13 @@ fn set_limits(edit rng: Rng, edit legs: [Leg], bookings: [Booking], mishaps: [Mi
 }
 
 // A hasty crew mistakes every second stray, and a booked bag only where that's its mishap.
-fn plan_mistakes(edit rng: Rng, legs: [Leg], mishaps: [Mishap]) -> List<Mistake> {
+fn plan_mistakes(edit rng: Rng, known: Records, mishaps: [Mishap]) -> List<Mistake> {
   var mistakes = List<Mistake>()
-  for bag, mishap in mishaps {
-    for at, leg in legs {
+
+  // Going through these in another order would change which case a number deals.
+  for mishap in mishaps {
+    bag = known.missing().find(mishap.booking) else panic("a mishap's bag is in the case file")
+    for at, leg in known.legs {
       is_mistaken = if leg.flight == mishap.booking.flight {
         mishap.is_early and at == mishap.leg
       } else {

@@ -17,6 +17,18 @@ test "the bags reported missing are the ones that never reach their owners" (
   for at, bag in week.bags { expect (bag.spot is :collected) == (at > level.also_missing) }
 }
 
+test "the airline and the case file number the missing bags alike: the suitcase, then by weight" (
+  seed: Int,
+  level: Level,
+) {
+  var rng = random.new(seed)
+  week = airline(edit rng, level)
+  missing = week.records.missing()
+  expect missing[0] == week.records.suitcase and missing.size == 1 + level.also_missing
+  expect missing[1..].map(booking => booking.kg).is_sorted()
+  expect week.bags[..missing.size] == missing.map(booking => booking.at_check_in())
+}
+
 test "no bag goes astray today, as the case file promises" (seed: Int, level: Level) {
   var rng = random.new(seed)
   var week = airline(edit rng, level)
@@ -79,7 +91,7 @@ test "only the hardest level has a twin" (seed: Int, level: Level) {
 
 test "a sheet differs from its bookings only by missing bags" (seed: Int, level: Level) {
   known = finished_week(seed, level).records
-  missing = [known.suitcase] + known.also_missing
+  missing = known.missing()
   for at, leg in known.legs {
     booked = missing.filter(booking => booking.covers(leg))
     pieces = known.sheets[at].pieces - leg.booked.pieces + booked.size

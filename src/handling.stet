@@ -18,6 +18,14 @@ pub type Spot =
 // A stray is a bag that has missed its own flight, so that nobody knows where it belongs.
 pub data Bag { kg: Kg, island: Island, since: Minute, spot: Spot, is_stray: Bool }
 
+// A bag has one number everywhere, which is its position in the airline's list of bags. The missing
+// ones come first, in the case file's order, so a number gives a bag its letter and its pencil too.
+pub type BagNumber = Size
+
+// It's the first, so every other bag comes after it. The spec functions and the claims on a Game
+// spell it out as 0, to stay apart from the code.
+pub const the_suitcase: BagNumber = 0
+
 // What one departure does to one bag.
 pub type Fate = untouched | carried | left_behind | unloaded_early
 
@@ -97,7 +105,7 @@ fn Bag.spot_on_landing(self, leg: Leg) -> Spot {
 }
 
 // Flies one leg. Returns its load sheet, and what became of each bag.
-pub fn fly(edit bags: [Bag], leg: Leg, crew: Crew, mistaken: [Size]) -> (Load, List<Fate>) {
+pub fn fly(edit bags: [Bag], leg: Leg, crew: Crew, mistaken: [BagNumber]) -> (Load, List<Fate>) {
   claim bags.size == (old bags).size, result.1.size == bags.size
   claim every i in 0..bags.size {
     is_by_the_book((old bags)[i], leg, crew, result.1[i])
@@ -122,9 +130,9 @@ pub fn fly(edit bags: [Bag], leg: Leg, crew: Crew, mistaken: [Size]) -> (Load, L
   (sheet, fates)
 }
 
-// Decides each bag's fate as a leg departs. `mistaken` has the positions of the bags that the crew
+// Decides each bag's fate as a leg departs. `mistaken` has the numbers of the bags that the crew
 // will unload early, if it's hasty and gets the chance.
-fn load(bags: [Bag], leg: Leg, crew: Crew, mistaken: [Size]) -> List<Fate> {
+fn load(bags: [Bag], leg: Leg, crew: Crew, mistaken: [BagNumber]) -> List<Fate> {
   claim result.size == bags.size
   claim every i in 0..bags.size { is_by_the_book(bags[i], leg, crew, result[i]) }
 
@@ -147,26 +155,28 @@ fn first_fate(bag: Bag, leg: Leg, crew: Crew, is_mistaken: Bool) -> Fate {
   if is_mistaken and bag.risks_early_unloading(leg, crew) { :unloaded_early } else { :carried }
 }
 
-// Of equal bags it picks the earliest, and the suitcase comes before them all.
-fn first_to_leave(bags: [Bag], fates: [Fate]) -> Size? {
+// The suitcase loses a tie. Of other equal bags, it picks the earliest.
+fn first_to_leave(bags: [Bag], fates: [Fate]) -> BagNumber? {
   require fates.size == bags.size
   claim if result is some(at) { at < bags.size and fates[at] is :carried }
   claim every i in 0..bags.size {
     if fates[i] is :carried { result is some(at) and not bags[i].is_left_before(bags[at]) }
   }
 
-  claim if result is some(at) and at > 0 and fates[0] is :carried {
-    bags[at].is_left_before(bags[0])
+  claim if result is some(at) and at != the_suitcase and fates[the_suitcase] is :carried {
+    bags[at].is_left_before(bags[the_suitcase])
   }
 
-  var first: Size? = none
+  var first: BagNumber? = none
   for i, bag in bags {
     if fates[i] is not :carried { continue }
     if first is some(best) and not bag.is_left_before(bags[best]) { continue }
     first = i
   }
 
-  first
+  at = try first
+  is_tied = fates[the_suitcase] is :carried and not bags[at].is_left_before(bags[the_suitcase])
+  if is_tied { the_suitcase } else { at }
 }
 
 // Counts and weighs the bags that are carried.

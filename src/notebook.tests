@@ -9,14 +9,12 @@ import ./helpers
 fn week_with_trails(seed: Int, level: Level) -> (Records, List<List<Size>>) {
   var rng = random.new(seed)
   var week = draft.airline(edit rng, level)
-  as_dealt = [week.records.suitcase] + week.records.also_missing
-  bags = week.records.missing().map(booking => as_dealt.find(booking) else panic("it was dealt"))
-  var trails = List.filled(bags.size, List<Size>())
+  var trails = List.filled(week.records.missing().size, List<Size>())
   for at, leg in copy week.records.legs {
-    islands = bags.map(bag => week.bags[bag].island)
+    before = copy week.bags[..trails.size]
     week.run_for(leg.departs + 1 - week.now)
-    for letter, bag in bags {
-      if week.bags[bag].island != islands[letter] { trails[letter].push(at) }
+    for bag, was in before {
+      if week.bags[bag].island != was.island { trails[bag].push(at) }
     }
   }
 

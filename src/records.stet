@@ -34,23 +34,18 @@ pub data Records {
   legs: List<Leg>,
   crews: Crews,
   suitcase: Booking,
-  also_missing: List<Booking>,
-  sheets: List<Load> = [],  // what was aboard each leg that has left, in the order of `legs`
+  also_missing: List<Booking>,  // lightest first
+  sheets: List<Load> = [],      // what was aboard each leg that has left, in the order of `legs`
 }
 
 pub fn Records.legs_of(self, flight: Int) -> List<Leg> { @legs.filter(leg => leg.flight == flight) }
 
-// The suitcase's position among the missing bags.
-pub const the_suitcase = 0
-
-// Returns the missing bags in the case file's order, which gives them their letters.
-pub fn Records.missing(self) -> List<Booking> {
-  [@suitcase] + @also_missing.sorted_by(booking => booking.kg)
-}
+// Returns the bags in the case file, each at its `BagNumber`.
+pub fn Records.missing(self) -> List<Booking> { [@suitcase] + @also_missing }
 
 // Returns the bags in the case file that were booked on this leg.
 pub fn Records.missing_on(self, leg: Leg) -> List<Booking> {
-  ([@suitcase] + @also_missing).filter(booking => booking.covers(leg))
+  @missing().filter(booking => booking.covers(leg))
 }
 
 // The booked bags that nobody has reported missing, which must all have flown.

@@ -1,7 +1,7 @@
 // How the suitcase's pencil marks compare with where it really went.
 import ./desk { Desk }
 import ./game { Game }
-import ./records
+import ./handling { the_suitcase }
 
 // Only legs that have left are counted.
 pub data Tally {
@@ -14,7 +14,7 @@ pub data Tally {
 pub fn Tally.of(place: Desk, game: Game) -> Tally? {
   trail = try game.trail()
   known = game.records()
-  marked = place.marked_legs(known, records.the_suitcase)
+  marked = place.marked_legs(known, the_suitcase)
   if marked.is_empty() { return none }
 
   flown = trail.filter(step => step.fate is :carried).map(step => step.leg)

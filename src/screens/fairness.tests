@@ -11,7 +11,7 @@ test "every fact that the detective uses is on an 80 by 24 screen" {
   var player = Player.at_case_file(level, 5)
   known = cases.deal(level, 5).game.records()
   expect player.sees("The only other bags astray (no more will go astray today)")
-  for booking in [known.suitcase] + known.also_missing {
+  for booking in known.missing() {
     when = clock.day_and_time_text(booking.departs)
     expect player.reads("{booking.kg} kg, ")
     expect player.reads(

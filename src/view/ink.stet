@@ -1,6 +1,7 @@
 // Colors, and the small pieces of text that several pages share.
 import extra/term_ui as ui
 import extra/tui { Run, Style }
+import /src/handling { BagNumber }
 
 pub const plain = Style {}
 pub const faint = Style { dim: true }
@@ -24,8 +25,8 @@ pub fn key_line(keys: [(Str, Str)]) {
   line(keys.flat_map(((name, action)) => [run(" {name}", key), run(" {action} ", faint)]))
 }
 
-// The letter of the bag at this position in the case file.
-pub fn letter(bag: Size) -> Text { "{Char(u8(Int('A') + bag))}" }
+// The letter that the case file gives a missing bag.
+pub fn letter(bag: BagNumber) -> Text { "{Char(u8(Int('A') + bag))}" }
 
 expect letter(0) == "A" and letter(4) == "E"
 

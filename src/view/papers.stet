@@ -5,6 +5,7 @@ import extra/term_ui as ui
 import /src/cases { Case }
 import /src/clock
 import /src/game { Game, Report }
+import /src/handling { the_suitcase }
 import /src/islands { Island }
 import /src/records { Booking }
 import ./ink { run }
@@ -18,7 +19,7 @@ pub fn case_file(case: Case) -> Bool {
   (story, known) = (case.story, case.game.records())
   sheet_of_paper("Case file", () => {
     ui.styled_text([
-      run("{ink.letter(records.the_suitcase)}: ", ink.suitcase),
+      run("{ink.letter(the_suitcase)}: ", ink.suitcase),
       run("{story.owner}'s {story.look} suitcase, "),
       run("{known.suitcase.kg} kg", ink.suitcase),
       run(", was checked in for "),
@@ -32,7 +33,7 @@ pub fn case_file(case: Case) -> Bool {
       // Without this promise, a hasty crew might make room for the suitcase on a plane that's full.
       ui.label("The only other bags astray (no more will go astray today)", style: ink.strong)
       for bag, other in known.missing() {
-        if bag == records.the_suitcase { continue }
+        if bag == the_suitcase { continue }
         twin = if other.kg == known.suitcase.kg { "  The same weight!" } else { "" }
         ink.line([
           run("{ink.letter(bag)}: ", ink.suitcase),

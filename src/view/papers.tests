@@ -259,7 +259,7 @@ test "every sheet's difference means what the handbook says" (seed: Int, level: 
   expect has_words("the strays aboard, less the booked bags that aren't")
   expect has_words("two strays of 37 kg in all, unless the flight is in the case file")
   (known, holds) = helpers.week_with_holds(seed, level)
-  in_case_file = ([known.suitcase] + known.also_missing).map(booking => booking.flight)
+  in_case_file = known.missing().map(booking => booking.flight)
   for at, leg in known.legs {
     difference = known.sheets[at].minus(leg.booked)
     strays = load_of(holds[at].filter(bag => bag.is_stray))
@@ -288,7 +288,7 @@ test "the handbook warns of a stray that looks as if it's been put right" (
 ) {
   var rng = random.new(seed)
   var week = draft.airline(edit rng, level)
-  missing = [week.records.suitcase] + week.records.also_missing
+  missing = week.records.missing()
   for leg in copy week.records.legs {
     before = copy week.bags[..missing.size]
     week.run_for(leg.departs + 1 - week.now)
