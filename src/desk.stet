@@ -70,7 +70,7 @@ pub fn Desk.turn_day(edit self, known: Records, steps: Int) {
 }
 
 // Moves to the first listed leg that hasn't left, which may be an arrival at the picked island.
-pub fn Desk.go_to(edit self, known: Records, now: Minute) {
+pub fn Desk.go_to_time(edit self, known: Records, now: Minute) {
   if @day is not none { @day = clock.day_of(now) }
   @cursor = known.legs.count(leg => leg.departs < now)
 }

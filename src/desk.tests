@@ -54,7 +54,7 @@ test "a filter that shows nothing has nothing to move to, open or mark" {
 test "the next plane to leave can be marked, but has no sheet to open" {
   known = small_airline_at(12).records
   var desk = Desk.new(:saturday)
-  desk.go_to(known, clock.today.at(12))
+  desk.go_to_time(known, clock.today.at(12))
   desk.open_sheet(known)
   desk.toggle_mark(known)
   expect desk.opened.is_empty() and desk.marks.keys() == [Mark { bag: 0, leg: 7 }]

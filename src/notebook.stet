@@ -21,46 +21,52 @@ pub fn trail_end(place: Desk, known: Records) -> Stop {
   stop_after(place.pencil_bag(known), marked.last().map(at => known.legs[at]))
 }
 
-// Returns the first leg to leave from there, whatever the crew's habit.
-pub fn first_departure(known: Records, stop: Stop) -> Size? {
-  claim if result is some(at) {
-    known.legs.get(at) is some(leg) and leg.from == stop.island and leg.departs >= stop.time
-  }
+// Where f goes, or why it has no leg to go to from this island.
+pub type Lead = leg(Size) | dead_end(DeadEnd)
+pub type DeadEnd = no_departure(Island) | all_passed_over(Island)
 
-  claim every at, leg in known.legs {
-    if leg.from == stop.island and leg.departs >= stop.time {
-      result is some(first) and first <= at
-    }
-  }
-
-  known.legs.find_where(leg => leg.from == stop.island and leg.departs >= stop.time)
-}
-
-// Returns the first leg to leave the trail's end that isn't known to have had nothing to account
-// for. A closed sheet has no Unexplained, so it's never passed over, which would give it away.
-pub fn leg_to_follow(place: Desk, known: Records) -> Size? {
+// Finds the first leg to leave the trail's end that isn't known to have had nothing to account for.
+// A closed sheet has no Unexplained, so it's never passed over, which would give it away.
+pub fn next_lead(place: Desk, known: Records) -> Lead {
   spec stop = trail_end(place, known)
-  claim if result is some(at) {
+  claim if result is :leg(at) {
     known.legs.get(at) is some(leg)
-      and leg.from == stop.island
-      and leg.departs >= stop.time
+      and leaves_from(leg, stop)
       and unexplained(place, known, at) != Load {}
   }
 
   // An earlier departure has left, its sheet is open, and nothing on it is unexplained.
+  spec stops_at = if result is :leg(at) { at } else { known.legs.size }
   claim every at, leg in known.legs {
-    if leg.from == stop.island and leg.departs >= stop.time and at < (result else known.legs.size) {
+    if leaves_from(leg, stop) and at < stops_at {
       at < known.sheets.size and place.opened.has(at) and unexplained(place, known, at) == Load {}
     }
   }
 
-  end = trail_end(place, known)
-  for at, leg in known.legs {
-    if leg.from != end.island or leg.departs < end.time { continue }
-    if unexplained(place, known, at) != Load {} { return at }
+  // It only says that no plane leaves if none does, and otherwise that it passed over them all.
+  claim if result is :dead_end(why) {
+    why
+      == if any leg in known.legs { leaves_from(leg, stop) } {
+        :all_passed_over(stop.island)
+      } else {
+        :no_departure(stop.island)
+      }
   }
 
-  none
+  end = trail_end(place, known)
+  var dead_end = DeadEnd.no_departure(end.island)
+  for at, leg in known.legs {
+    if leg.from != end.island or leg.departs < end.time { continue }
+    is_accounted_for = unexplained(place, known, at) is some(rest) and rest.is_zero()
+    if not is_accounted_for { return :leg(at) }
+    dead_end = :all_passed_over(end.island)
+  }
+
+  :dead_end(dead_end)
+}
+
+spec fn leaves_from(leg: Leg, stop: Stop) -> Bool {
+  leg.from == stop.island and leg.departs >= stop.time
 }
 
 // Returns what an opened sheet has beyond the ordinary bags and the ones that are marked on it.
@@ -115,11 +121,11 @@ fn reaches_shed(legs: [Leg], flown: Leg) -> Minute {
 
 fn sheet_query(place: Desk, known: Records, at: Size) -> Query? {
   rest = try unexplained(place, known, at)
-  could_be_bags = (rest.pieces == 0 and rest.kg == 0) or (rest.pieces > 0 and rest.kg > 0)
+  could_be_bags = rest.is_zero() or (rest.pieces > 0 and rest.kg > 0)
   if could_be_bags { none } else { :sheet(rest) }
 }
 
-// Whatever the closed sheets say, every sum and query is the same, and so is the leg to follow.
+// Whatever the closed sheets say, every sum and query is the same, and so is the lead for f.
 pub proof fn closed_sheets_are_ignored(
   place: Desk,
   known: Records,
@@ -133,9 +139,7 @@ pub proof fn closed_sheets_are_ignored(
   claim unexplained(place, known, at) == unexplained(place, forged, at)
   claim query_of(place, known, above, at) == query_of(place, forged, above, at)
   claim trail_end(place, known) == trail_end(place, forged)
-  claim first_departure(known, trail_end(place, known))
-    == first_departure(forged, trail_end(place, forged))
-  claim if leg_to_follow(place, known) returns real and leg_to_follow(place, forged) returns other {
+  claim if next_lead(place, known) returns real and next_lead(place, forged) returns other {
     real == other
   }
 }
@@ -177,11 +181,11 @@ pub proof fn unmarked_bags_stop_f(place: Desk, known: Records, at: Size, others:
   claim if known.ordinary_load(known.legs[at]) returns ordinary
       and place.marked_bags(known, at) returns marked
       and trail_end(place, known) returns end
-      and leg_to_follow(place, known) returns followed {
+      and next_lead(place, known) returns followed {
     if known.legs[at].from == end.island
         and known.legs[at].departs >= end.time
         and known.sheets[at].pieces == ordinary.pieces + marked.size + others.size {
-      followed is some(first) and first <= at
+      followed is :leg(first) and first <= at
     }
   }
 }

@@ -109,10 +109,13 @@ test "any marks get the model's queries, and f's leg is the earliest" (seed: Int
     }
 
     expect entries(place, known) == expected
+
+    // Every sheet is closed, so f passes over none.
     later = known.legs.filter(leg => leg.from == island and leg.departs >= time)
-    followed = first_departure(known, trail_end(place, known))
-    expect followed.map(at => known.legs[at].departs) == later.map(leg => leg.departs).min()
-    expect leg_to_follow(place, known) == followed  // Every sheet is closed.
+    match next_lead(place, known) {
+      :leg(at) => expect known.legs[at] == later.min_by(leg => leg.departs)
+      :dead_end(why) => expect later.is_empty() and why == :no_departure(island)
+    }
   }
 }
 
@@ -138,7 +141,7 @@ test "with right marks, f never passes over a leg that the bag flew" (seed: Int,
   for flown in trails {
     // It goes on from wherever it stops, by marking the next leg that the bag really flew.
     while later_departures(place, known).first_where(at => flown.has(at)) is some(next) {
-      expect leg_to_follow(place, known) is some(at) and at <= next
+      expect next_lead(place, known) is :leg(at) and at <= next
       place.go_to_leg(known, next)
       place.toggle_mark(known)
     }
@@ -162,7 +165,8 @@ test "with any marks and open sheets, f stops where the model does" (seed: Int, 
 
   var place = desk_with(known, marks, at => opened.has(at))
   for _ in marks {
-    expected = later_departures(place, known).first_where(at => {
+    later = later_departures(place, known)
+    stop = later.first_where(at => {
       var aboard = Load {}, marked = Load {}
       for bag, booking in known.missing() {
         if trails[bag].has(at) { aboard = aboard.plus(booking.kg) }
@@ -172,7 +176,9 @@ test "with any marks and open sheets, f stops where the model does" (seed: Int, 
       not opened.has(at) or aboard != marked
     })
 
-    expect leg_to_follow(place, known) == expected
+    island = trail_end(place, known).island
+    why: DeadEnd = if later.is_empty() { :no_departure(island) } else { :all_passed_over(island) }
+    expect next_lead(place, known) == if stop is some(at) { :leg(at) } else { :dead_end(why) }
     place.take_next_pencil(known)
   }
 }
@@ -181,8 +187,8 @@ test "f passes over a sheet only if it's open and both figures are zero" {
   (rest, is_opened) = (Load { pieces: each(-1..=1), kg: each(-1..=1) }, each(false, true))
   var known = helpers.small_airline_at(12).records
   known.sheets[0] = Load { pieces: 1 + rest.pieces, kg: 8 + rest.kg }
-  followed = leg_to_follow(desk_with(known, [[], []], _ => is_opened), known)
-  expect followed == if is_opened and rest == Load {} { 7 } else { 0 }
+  followed = next_lead(desk_with(known, [[], []], _ => is_opened), known)
+  expect followed == :leg(if is_opened and rest == Load {} { 7 } else { 0 })
 }
 
 test "a sheet is queried unless both figures are zero, or both are above it" {

@@ -5,7 +5,7 @@ import ./clock { Minute }
 import ./desk { Desk }
 import ./game { Order }
 import ./islands { Island }
-import ./notebook
+import ./notebook { DeadEnd }
 import ./tally { Tally }
 
 const rows_per_page = 10
@@ -19,9 +19,6 @@ pub type Page =
   | passing(Order, Size)  // A replay of the hour that was just spent, this many minutes in.
   | report
   | ending
-
-// Why f had no leg to go to from this island.
-pub type DeadEnd = no_departure(Island) | all_passed_over(Island)
 
 pub type Play {
   pub readonly case: Case,
@@ -183,7 +180,7 @@ fn Play.press_at_desk(edit self, key: Key) {
     :char('b') => @desk.take_next_pencil(known)
     :char('t') => @page = :notebook(0)
     :char('f') => @follow()
-    :char('n') => @desk.go_to(known, @case.game.now())
+    :char('n') => @desk.go_to_time(known, @case.game.now())
     :char('s') => @offer(@desk.island.map(island => Order.search(island)))
     :char('w') => @offer(:wait)
     :char('c' | 'h' | '?') => @pick_up_paper(key)
@@ -224,14 +221,9 @@ fn Play.choose_row(edit self, row: Int) {
 }
 
 fn Play.follow(edit self) {
-  known = @case.game.records()
-  end = notebook.trail_end(@desk, known)
-  if notebook.leg_to_follow(@desk, known) is some(at) {
-    @go_to_leg(at)
-  } else if notebook.first_departure(known, end) is none {
-    @dead_end = :no_departure(end.island)
-  } else {
-    @dead_end = :all_passed_over(end.island)
+  match notebook.next_lead(@desk, @case.game.records()) {
+    :leg(at) => @go_to_leg(at)
+    :dead_end(why) => @dead_end = why
   }
 }
 

@@ -12,6 +12,9 @@ pub table Plane | title: Str {
 
 pub data Load { pieces: Int = 0, kg: Int = 0 }
 
+// No pieces and no kg.
+pub fn Load.is_zero(self) -> Bool { self == Load {} }
+
 // Adds one bag.
 pub fn Load.plus(self, kg: Int) -> Load { Load { pieces: @pieces + 1, kg: @kg + kg } }
 

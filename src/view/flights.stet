@@ -112,6 +112,6 @@ fn sheet_note(place: Desk, known: Records, at: Size) -> Run {
   aboard = known.sheets.get(at) else return run("due".pad_start(8), ink.future)
   if not place.opened.has(at) { return run("·".pad_start(8), ink.faint) }
   extra = aboard.minus(known.legs[at].booked)
-  if extra.pieces == 0 and extra.kg == 0 { return run("ok".pad_start(8), ink.faint) }
+  if extra.is_zero() { return run("ok".pad_start(8), ink.faint) }
   run("{ink.signed(extra.pieces)} {ink.signed(extra.kg)}".pad_start(8), ink.strong)
 }

@@ -167,12 +167,12 @@ test "the handbook is right about the notebook" {
   place = Desk.new(clock.today)
   place.toggle_mark(morning)
   for at in [1, 3, 4] {
-    expect notebook.leg_to_follow(place, morning) == at
+    expect notebook.next_lead(place, morning) == :leg(at)
     place.go_to_leg(morning, at)
     place.open_sheet(morning)
   }
 
-  expect notebook.leg_to_follow(place, morning) == 4
+  expect notebook.next_lead(place, morning) == :leg(4)
 }
 
 // The rest takes a sentence at its word, and tries it on every kind of bag that a plane can meet.

@@ -68,7 +68,7 @@ fn figures(place: Desk, known: Records, at: Size) {
 }
 
 fn surplus_row(title: Str, extra: Load) {
-  style = if extra.pieces == 0 and extra.kg == 0 { ink.faint } else { ink.suitcase }
+  style = if extra.is_zero() { ink.faint } else { ink.suitcase }
   figure_row(title, ink.signed(extra.pieces), ink.signed(extra.kg), style)
 }
 

@@ -4,7 +4,7 @@ import /src/levels { Level }
 
 fn opened_sheet(known: Records, leg: Leg) -> Text {
   var place = Desk.new(clock.today), session = ui.Session.new((32, height))
-  place.go_to(known, leg.departs)
+  place.go_to_time(known, leg.departs)
   place.open_sheet(known)
   session.render((edit provider) => with ui.View = edit provider { panel(place, known) }).text()
 }
