@@ -11,7 +11,7 @@ import ./clock { today }
 import ./draft
 import ./game { Game }
 import ./habits { Crew, Crews }
-import ./handling { Bag, Kg, Tag }
+import ./handling { Bag, BagNumber, Kg, Tag }
 import ./islands { Island }
 import ./levels { Level }
 import ./records { Booking, Records }
@@ -72,22 +72,41 @@ pub fn small_case() -> Case {
   Case { level: :trainee, number: 1, story, game: Game.new(small_airline_at(12), 3) }
 }
 
-// Flies a whole week. Returns its records, and the bags that were really aboard each leg.
-pub fn week_with_holds(seed: Int, level: Level) -> (Records, List<List<Bag>>) {
+// A bag that a leg took to another island, as it was before the plane left, and after.
+pub data Move { bag: BagNumber, before: Bag, after: Bag }
+
+// `moves` has a list for each leg of the records.
+pub data Week { records: Records, moves: List<List<Move>> }
+
+// Flies a whole week a leg at a time, and watches which bags really move.
+pub fn whole_week(seed: Int, level: Level) -> Week {
   var rng = random.new(seed)
-  var week = draft.airline(edit rng, level), holds = List<List<Bag>>()
+  var week = draft.airline(edit rng, level), moves = List<List<Move>>()
   for departing in copy week.records.legs {
-    before = copy week.bags
+    bags = copy week.bags
     week.run_for(departing.departs + 1 - week.now)
-    var hold = List<Bag>()
-    for at, bag in before {
-      if week.bags[at].island != bag.island { hold.push(bag) }
+    var moved = List<Move>()
+    for bag, before in bags {
+      after = week.bags[bag]
+      if after.island != before.island { moved.push(Move { bag, before, after }) }
     }
 
-    holds.push(hold)
+    moves.push(moved)
   }
 
-  (week.records, holds)
+  Week { records: week.records, moves }
+}
+
+// Returns the bags that were really aboard the leg at this position.
+pub fn Week.hold(self, at: Size) -> List<Bag> { @moves[at].map(move => move.before) }
+
+// Returns the legs that each missing bag really flew.
+pub fn Week.trails(self) -> List<List<Size>> {
+  legs: List<Size> = List.filled_by(@moves.size, at => at)
+  List.filled_by(
+    @records.missing().size,
+    bag => legs.filter(at => @moves[at].any(move => move.bag == bag)),
+  )
 }
 
 // The rest is for trying one departure by itself.
@@ -121,7 +140,7 @@ pub fn flown(
   bags: [Bag],
   departing: Leg,
   crew: Crew = easygoing,
-  mistaken: [Size] = [],
+  mistaken: [BagNumber] = [],
 ) -> List<Bag> {
   var after = copy bags
   _ = handling.fly(edit after, departing, crew, mistaken)

@@ -1,24 +1,14 @@
 // The rules that must always hold, tried on whole weeks.
-import random
+import random { Rng }
 import ./draft
+import ./helpers { Week, whole_week }
 import ./levels { Level }
 import /test/reader
-import ./helpers
 
-// Flies a whole week. Returns its records, and the legs that each lettered bag really flew.
-fn week_with_trails(seed: Int, level: Level) -> (Records, List<List<Size>>) {
-  var rng = random.new(seed)
-  var week = draft.airline(edit rng, level)
-  var trails = List.filled(week.records.missing().size, List<Size>())
-  for at, leg in copy week.records.legs {
-    before = copy week.bags[..trails.size]
-    week.run_for(leg.departs + 1 - week.now)
-    for bag, was in before {
-      if week.bags[bag].island != was.island { trails[bag].push(at) }
-    }
-  }
-
-  (week.records, trails)
+// Returns the records as they stood with up to 49 of the week's last legs still due.
+fn before_the_end(week: Week, edit rng: Rng) -> Records {
+  sheets = week.records.sheets
+  Records { ..week.records, sheets: sheets[..sheets.size - rng.below(50)] }
 }
 
 // `marks` has a list of legs for every bag, so this ends up with A's pencil.
@@ -43,9 +33,9 @@ fn desk_with(known: Records, marks: [List<Size>], is_opened: fn(Size) -> Bool) -
 
 test "true legs from the start are never queried" (seed: Int, level: Level) {
   set_time_limit(120s)
-  (week, trails) = week_with_trails(seed, level)
+  week = whole_week(seed, level)
   var rng = random.new(seed)
-  known = Records { ..week, sheets: week.sheets[..week.sheets.size - rng.below(50)] }
+  (known, trails) = (before_the_end(week, edit rng), week.trails())
   marks = trails.map(legs => copy legs.first_items(rng.between(0, 2 * legs.size)))
   var place = desk_with(known, marks, _ => true)
   for legs in marks {
@@ -130,9 +120,9 @@ fn later_departures(place: Desk, known: Records) -> List<Size> {
 
 test "with right marks, f never passes over a leg that the bag flew" (seed: Int, level: Level) {
   set_time_limit(120s)
-  (week, trails) = week_with_trails(seed, level)
+  week = whole_week(seed, level)
   var rng = random.new(seed)
-  known = Records { ..week, sheets: week.sheets[..week.sheets.size - rng.below(50)] }
+  (known, trails) = (before_the_end(week, edit rng), week.trails())
 
   // The marks are right, but they may skip legs, or be on legs that are due.
   marks =
@@ -153,9 +143,9 @@ test "with right marks, f never passes over a leg that the bag flew" (seed: Int,
 // The model goes by the bags that really flew, and does no sums on the sheets.
 test "with any marks and open sheets, f stops where the model does" (seed: Int, level: Level) {
   set_time_limit(120s)
-  (week, trails) = week_with_trails(seed, level)
+  week = whole_week(seed, level)
   var rng = random.new(seed)
-  known = Records { ..week, sheets: week.sheets[..week.sheets.size - rng.below(50)] }
+  (known, trails) = (before_the_end(week, edit rng), week.trails())
   legs = all_legs(known)
   opened = legs.filter(at => at < known.sheets.size and rng.chance(0.9))
   marks = trails.map(flown => {

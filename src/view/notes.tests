@@ -1,6 +1,6 @@
 import random
 import extra/tui { Run }
-import /src/helpers { week_with_holds }
+import /src/helpers { whole_week }
 import /src/levels { Level }
 import /src/timetable { Load }
 import ./sheet
@@ -20,7 +20,7 @@ fn drawn(place: Desk, known: Records, row: Size) -> List<List<Run>> {
 
 test "nothing that's drawn depends on a sheet that's closed" (seed: Int, level: Level) {
   set_time_limit(120s)
-  (known, _) = week_with_holds(seed, level)
+  known = whole_week(seed, level).records
   var rng = random.new(seed), place = Desk.new(clock.today), forged = copy known
   for at in 0..known.legs.size {
     place.go_to_leg(known, at)

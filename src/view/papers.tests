@@ -258,12 +258,13 @@ test "whatever is offered with it, the handbook settles whether the suitcase is 
 test "every sheet's difference means what the handbook says" (seed: Int, level: Level) {
   expect has_words("the strays aboard, less the booked bags that aren't")
   expect has_words("two strays of 37 kg in all, unless the flight is in the case file")
-  (known, holds) = helpers.week_with_holds(seed, level)
+  week = helpers.whole_week(seed, level)
+  known = week.records
   in_case_file = known.missing().map(booking => booking.flight)
   for at, leg in known.legs {
     difference = known.sheets[at].minus(leg.booked)
-    strays = load_of(holds[at].filter(bag => bag.is_stray))
-    not_aboard = leg.booked.minus(load_of(holds[at].filter(bag => not bag.is_stray)))
+    strays = load_of(week.hold(at).filter(bag => bag.is_stray))
+    not_aboard = leg.booked.minus(load_of(week.hold(at).filter(bag => not bag.is_stray)))
     expect difference == strays.minus(not_aboard)
     if not in_case_file.has(leg.flight) { expect difference == strays }
   }
@@ -286,16 +287,12 @@ test "the handbook warns of a stray that looks as if it's been put right" (
   seed: Int,
   level: Level,
 ) {
-  var rng = random.new(seed)
-  var week = draft.airline(edit rng, level)
+  week = helpers.whole_week(seed, level)
   missing = week.records.missing()
-  for leg in copy week.records.legs {
-    before = copy week.bags[..missing.size]
-    week.run_for(leg.departs + 1 - week.now)
-    for at, booking in missing {
-      bag = week.bags[at]
-      if not before[at].is_stray or bag.island == before[at].island { continue }
-      expect bag.is_stray and bag.spot is not :collected
+  for at, leg in week.records.legs {
+    for move in week.moves[at].filter(move => move.before.is_stray) {
+      expect move.after.is_stray and move.after.spot is not :collected
+      booking = missing[move.bag]
       if leg.flight == booking.flight or leg.to == booking.to {
         expect has_words(
           "stays a stray, even on its own flight or at the island that it was booked to"

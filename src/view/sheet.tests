@@ -1,5 +1,5 @@
 import /src/clock
-import /src/helpers { week_with_holds }
+import /src/helpers { whole_week }
 import /src/levels { Level }
 
 fn opened_sheet(known: Records, leg: Leg) -> Text {
@@ -16,10 +16,11 @@ fn kg_in_row(sheet: Str, title: Str) -> Int? {
 }
 
 test "the room for strays is what the booked bags really leave" (seed: Int, level: Level) {
-  (known, holds) = week_with_holds(seed, level)
+  week = whole_week(seed, level)
+  known = week.records
   unflown = Records { ..known, sheets: [] }
   for at, leg in known.legs {
-    room = leg.limit_kg - holds[at].sum(bag => if bag.is_stray { 0 } else { bag.kg })
+    room = leg.limit_kg - week.hold(at).sum(bag => if bag.is_stray { 0 } else { bag.kg })
     shown = kg_in_row(opened_sheet(known, leg), "Room for strays")
 
     // The player looks ahead by this figure, so every leg today has to have it.
