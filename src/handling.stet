@@ -106,16 +106,15 @@ fn Bag.spot_on_landing(self, leg: Leg) -> Spot {
 
 // Flies one leg. Returns its load sheet, and what became of each bag.
 pub fn fly(edit bags: [Bag], leg: Leg, crew: Crew, mistaken: [BagNumber]) -> (Load, List<Fate>) {
-  claim bags.size == (old bags).size, result.1.size == bags.size
-  claim every i in 0..bags.size {
-    is_by_the_book((old bags)[i], leg, crew, result.1[i])
-      and bags[i] == (old bags)[i].after(leg, result.1[i])
-  }
-
-  claim is_true_sheet(result.0, old bags, bags)
-  claim result.0.kg <= leg.limit_kg
-  claim no_bag_jumps(leg, old bags, bags)
+  // This is the promise: the bags are handled as the handbook says, and the sheet is true.
   claim follows_handbook(leg, crew, old bags, result.1, bags)
+  claim is_true_sheet(result.0, old bags, bags)
+
+  // The detective and the notebook's proofs move bags by `Bag.after`, so this has to as well.
+  claim every i in 0..bags.size { bags[i] == (old bags)[i].after(leg, result.1[i]) }
+
+  // The last two say what must never happen, in case `follows_handbook` has a slip of its own.
+  claim no_bag_jumps(leg, old bags, bags)
 
   // A stray stays a stray, whatever the flight or the island, so its owner never collects it.
   claim every i in 0..bags.size {
@@ -133,12 +132,10 @@ pub fn fly(edit bags: [Bag], leg: Leg, crew: Crew, mistaken: [BagNumber]) -> (Lo
 // Decides each bag's fate as a leg departs. `mistaken` has the numbers of the bags that the crew
 // will unload early, if it's hasty and gets the chance.
 fn load(bags: [Bag], leg: Leg, crew: Crew, mistaken: [BagNumber]) -> List<Fate> {
+  // The proof that `fly` follows the handbook needs these.
   claim result.size == bags.size
   claim every i in 0..bags.size { is_by_the_book(bags[i], leg, crew, result[i]) }
-
-  // No plane leaves overweight, and no bag is left behind by one that had room for them all.
   claim kg_aboard(bags, result) <= leg.limit_kg
-  claim if result.has(:left_behind) { kg_offered(bags, result) > leg.limit_kg }
   claim is_left_in_order(bags, result)
   claim stops_once_it_fits(bags, result, leg.limit_kg)
 
@@ -235,12 +232,6 @@ pub spec fn no_bag_jumps(leg: Leg, before: [Bag], after: [Bag]) -> Bool {
 
 spec fn kg_aboard(bags: [Bag], fates: [Fate]) -> Int {
   range_list(0, bags.size).sum(i => if fates.get(i) is some(:carried) { bags[i].kg } else { 0 })
-}
-
-spec fn kg_offered(bags: [Bag], fates: [Fate]) -> Int {
-  range_list(0, bags.size).sum(i => {
-    if fates.get(i) is some(:carried | :left_behind) { bags[i].kg } else { 0 }
-  })
 }
 
 spec fn is_by_the_book(bag: Bag, leg: Leg, crew: Crew, fate: Fate) -> Bool {

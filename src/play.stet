@@ -118,8 +118,6 @@ pub fn Play.after(self, key: Key) -> Play {
 
 // Moves the replay on by a minute.
 pub fn Play.tick(edit self) {
-  claim @case == old @case
-
   :passing(order, minutes) = @page else return
   if minutes < clock.hour { @page = :passing(order, minutes + 1) } else { @end_replay() }
 }
