@@ -106,8 +106,7 @@ fn Airline.fly_next(edit self) {
   (sheet, fates) = handling.fly(edit @bags, leg, @records.crews.at(leg.from), mistaken)
   @records.sheets.push(sheet)
   @now = leg.departs + 1
-  fate = fates[the_suitcase]
-  if fate is not :untouched { @trail.push(Step { leg, fate }) }
+  if fates[the_suitcase] is not :untouched { @trail.push(Step { leg, fate: fates[the_suitcase] }) }
   proof history.goes_on(old @records, old @bags, old @trail, fates, @records, @bags, @trail)
 }
 
