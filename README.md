@@ -1,85 +1,100 @@
 # The Wandering Suitcase
-A terminal game. A passenger's suitcase has gone astray on an island airline, and it's still traveling. Follow it through the load sheets, work out which shed it will be in an hour from now, and have that shed searched before its owner's cruise ship sails.
+The Wandering Suitcase is a detective game for the terminal. A passenger's suitcase has gone astray on a small airline that serves eight islands, and it's still traveling. You follow it through the airline's records, and work out which island's baggage shed it will be in an hour from now. You win if you have that shed searched before the owner's cruise ship sails.
+
+Reading the records is free. Searching a shed or waiting takes an hour, and the planes fly on in the meantime. A catch at the first search earns three stars, one at the second earns two, and a later one earns one. Waiting costs no stars.
+
+## The game's words
+- A **leg** is one hop of a plane, from one island to another. A flight has up to three, and "356 1/2" is the first of flight 356's two legs.
+- A **load sheet** is written as a leg takes off. It says how many bags were really aboard and what they weighed in all, beside the figures for the bags that were booked. A leg that hasn't left is **due**, and has only its booked figures.
+- A **stray** is a bag that has missed its own flight, because an overweight plane left it behind or a **hasty** crew unloaded it a stop early. It waits in that island's shed, and is then sent to the last stop of some other flight. Each island's crew has a **habit**, which says which planes it sends strays on.
+- A **case** is one lost suitcase. Its case file lists the crews' habits and all of the missing bags, each with a letter. Your suitcase is A.
+
+There are three levels. The harder ones give you less time, a longer trail, and more strays to confuse with yours.
+
+| Level | Hours to find it | Days of records | Other strays |
+|-|-|-|-|
+| Trainee | 5 | 2 | 1 |
+| Agent | 4 | 3 | 3 |
+| Chief | 3 | 4 | 4, of which one is a twin that weighs the same as yours |
+
+## Building and playing
+You need Stet, and a terminal of at least 80 columns by 24 rows. Run these commands in this folder:
 
     stet build
-    tmp/main                              # a random case
-    tmp/main --level agent --case 2027    # the same case every time
+    tmp/main
 
-It needs a terminal of at least 80 by 24, and asks for more room in a smaller one.
+The title screen lets you choose a level, and offers a random case. You can also name them with `--level` and `--case`, and the same level and number always give the same case. Nothing is saved.
 
-## How to play
-1. Find the suitcase's flight and open its sheets. A difference of `-1 -21` means that a booked 21 kg bag wasn't aboard, so that's where it came off.
-2. Pick that island, read its crew's habit, and open the sheets of the planes that suit it. `+1 +21` is your bag riding as a stray, and `+2 +43` may be your bag with a 22 kg one. On a flight in the case file, allow for the bag that missed it: `0 +3` may be yours in the place of an 18 kg one.
-3. When you reach the present, look ahead at the flights that are due. Search the shed where the bag will be when the hour ends, or wait if it will be in the air.
+### A first case
+    tmp/main --level trainee --case 25
 
-Each bag in the case file has a letter and a pencil. Mark the legs that you think it flew, and an opened sheet shows what's still "Unexplained". The notebook lists one bag's legs, queries those that don't fit, and says where its trail ends. It doesn't notice a plane that you've skipped, so the deducing is still yours.
+1. Press Enter to open the case. The case file says that your suitcase weighs 22 kg, and was checked in for flight 356 from Hask to Dunna. The only other stray weighs 25 kg. Press Enter again to go to the desk, where the flights are listed.
+2. Press `f` to follow the suitcase to its first leg, 356 1/2, and Enter to open that leg's sheet. The Difference from the bookings is `+1 +25`, or one more bag and 25 more kg. That's just the other stray, so yours was aboard as booked. Press Space to mark the leg.
+3. Press `f` and Enter. Leg 356 2/2 shows `-1 -22`, so your suitcase came off at Gullo. Don't mark this one.
+4. Press `f` and Enter. Gullo sends strays on the very next plane out, which was 401 2/2. It shows `+2 +47`, so both strays flew to Hask. Press Space.
+5. Press `f` and Enter. Leg 402 1/2 shows `+1 +22`, which is your suitcase alone. Press Space.
+6. Press `f`. Leg 402 2/2 is due, and has room for 40 kg of strays. Your suitcase will stay aboard to the flight's last stop, since Eskay's crew isn't hasty. It lands at Brill at 09:51, and the case file says that Brill only sends strays on after two hours.
+7. It's 09:00, so a search would end at 10:00. Press `s`, then `2` for Brill, and Enter. The hour is replayed on the chart, and the ending says "★★★ Found at the first search!"
 
-`f` follows on from the trail's end. It passes over a departure whose sheet you've opened, if its Unexplained is no pieces and no kg. It stops at any other remainder, at a sheet that's still closed, and at a plane that's due. If it passes over them all, it says so and stays put.
+In other cases, you may have to wait, because the suitcase will be in the air or you need to see another sheet. No case needs a guess. The handbook, which `h` opens, has all of the rules that move a bag.
 
-A catch at the first search earns three stars. The handbook (`h`) has the handling rules.
+### Taking notes
+Each missing bag has its own pencil, for marking the legs that you think it flew. An opened sheet's **Unexplained** is what was really aboard, less the booked bags that aren't in the case file, less the bags that you've marked on it.
 
-The ending stays until it has been on the screen for one second in all. Until then `n` and Esc do nothing, and `q` asks first. A key that's held for longer than that second will still act.
+The notebook lists one bag's marked legs, queries those that don't fit, and says where its trail ends. It doesn't notice a plane that you've skipped, so the deducing is still yours.
 
-| Key | Does |
+`f` goes to the first departure from the trail's end, at or after the time that the bag got there. It passes over a sheet that you've opened if no pieces and no kg are unexplained. It stops at any other remainder, at a sheet that's still closed, and at a leg that's due.
+
+### Keys
+| Key | What it does |
 |-|-|
-| ↑ ↓, Page Up, Page Down, Home, End | move through the flights |
-| ← → | pick a date |
-| 1 to 8, 0 | pick an island, or all of them |
-| Enter | open the load sheet |
-| Space | mark a leg for the pencil's bag, or unmark it |
-| b | take the next bag's pencil |
-| t | open or close the notebook. There ↑ ↓ choose a leg, Space rubs it out, and Enter goes to it |
-| f | go to the first departure from the end of that bag's trail that isn't accounted for |
-| n | go to the first listed leg that hasn't left, even if that's an arrival at the picked island |
-| s, w | search a shed, or wait, for an hour. Choose an order, and Enter confirms it, even if you type ahead |
-| c, h | read the case file, which keeps your searches' reports, or the handbook |
-| q | quit. Until a case's ending has been shown it asks first, and y confirms |
+| ↑ ↓, Page Up, Page Down, Home, End | These move through the flights or the notebook, or scroll a page. |
+| ← → | These pick a date. |
+| 1 to 8, 0 | A digit picks an island, and 0 picks them all. |
+| Enter | It opens the selected leg's sheet, confirms an order, or puts away a report, the case file or the handbook. |
+| Esc | It goes back to the desk, and cancels an order that you haven't confirmed. |
+| Space | It marks the selected leg with the pencil, or rubs the mark out. |
+| b | It takes the next bag's pencil. |
+| t | It opens or closes the notebook. There, Enter goes to the selected leg. |
+| f | It follows on from the end of the pencil's trail. |
+| n | It goes to the first listed leg that hasn't left, even if that's an arrival at the picked island. At the ending, it leads to a new case. |
+| s, w | These offer to search a shed, or to wait, for an hour. A digit, w, ↑ or ↓ changes the order. Once the case is over, they go back to the ending. |
+| c | It opens the case file, which also keeps the reports of your searches. |
+| h, ? | These open the handbook. |
+| q | It quits. In the middle of a case it asks first, and y confirms. Ctrl-C never asks. |
+
+Enter skips the replay of an hour. The ending always stays on the screen for a second before a key can take it away.
 
 ## What's proved
-**The bags.** These hold for the whole week, from check-in to the present.
-- A bag changes island only on a listed leg, and arrives where and when that leg does. On landing it stays in the hold unless that's the stop on its tag, and a stray is tagged to its flight's last stop.
-- A bag is loaded only if it's on that island in time, and its tag or the crew's habit calls for it. Such a bag stays behind only if the plane is overweight or a hasty crew unloads it one stop early.
-- An overweight plane leaves strays first, and the heaviest first, until it fits and no further. If that's a tie, it leaves the suitcase first.
-- A bag that's left behind or unloaded early reaches the shed as that plane leaves, and is then a stray. One that never left the shed keeps its arrival time. A stray stays a stray, and its owner never collects it.
-- A leg has a load sheet just when its plane has left. The sheet has the count and weight of exactly the bags that the leg moved, and is never rewritten.
-- The suitcase's true trail has just the departures that carried it, left it behind or unloaded it. It isn't given out until the case is over. Drawing a page never runs the airline's clock, even to look ahead.
+Stet's prover has shown that these hold in every case, whatever keys you press.
+- **The bags follow the rules.** A bag only changes island on a listed leg that it was in time for, and only if it's booked on that flight, is already aboard it, or is a stray that the crew's habit sends. It only misses such a leg if the plane is overweight, or a hasty crew unloads it a stop early. An overweight plane leaves strays first, the heaviest first and the suitcase in a tie, and stops once it fits. A stray stays a stray. Your orders never change where a bag goes.
+- **The records are true.** A leg has a sheet just when its plane has left. The sheet has the count and weight of the bags that really flew, and never changes. The trail that's kept for the ending is the real one, and isn't given out before the case is over.
+- **Only you spend time.** A case's time only passes when you press Enter on an order that you've chosen. That order is carried out once and takes exactly an hour, and the clock never passes the sailing.
+- **A search is honest.** It finds the suitcase just when it's in that shed as the hour ends. A miss reports the weights of the other bags there, and is kept.
+- **A slip can't lose your case.** Until the game has counted a second at the ending, no key leaves the ending, and only a `y` that confirms `q` quits or puts the case away. No key adds to that count. Neither `q` nor its answer changes the game, and nor does any key while it counts the window as too small.
+- **Your notes give nothing away.** Whatever the closed sheets say, you get the same Unexplained, the same queries and the same choice from `f`. That choice is the one described above, and `f` never passes over a sheet with more bags than you've accounted for. Once a case is over, no key changes the ending's tally of your marks.
 
-**Your hours.**
-- Within a case, no key changes the clock or the bags except the Enter that confirms a search or a wait. That carries out the chosen order, once. It takes exactly one hour, and the clock never passes the sailing.
-- While no order is chosen, Enter spends nothing and the orders stay open. The only keys that choose one are s with an island picked, w, a digit from 1 to 8, ↑ and ↓.
-- The bags and the sheets go the same way whatever you order.
-- A search finds the suitcase just when it's in that shed as the hour ends, and reports the weights of the other bags there.
-
-**Your case.**
-- Until the game has counted a second at a case's ending, the only key that puts the case away or quits is a y that answers q's question, and no key leaves the ending. Ctrl-C is outside the proofs, and never asks.
-- No key adds to that count. It only grows at the ending, and it's stopped whenever the game finds the question up or the window too small. That it matches the time that the ending was really on the screen is only tested.
-- Neither q nor its answer changes the game, and nor does any key while the window counts as too small. Measuring the window is only tested.
-- Every search but a catch is kept as a miss, in order, for the case file. The case file never reads the true trail.
-
-**Your notes.**
-- Closed sheets give nothing away. Whatever they say, you get the same Unexplained, the same queries, the same trail's end and the same leg from f. Only Enter at the desk opens a sheet.
-- f picks the first departure from the trail's end, at or after its time, that isn't an opened sheet with nothing unexplained. So it never passes over a closed sheet or a leg that's due. If it says that there's none, nothing moves.
-- f never passes over a sheet that has more pieces than you've accounted for. That this keeps it from missing your bag, when your marks are right, is only tested.
-- When a stray really goes from one leg into a shed and out on another, that step gets no `gap`, `too early` or `habit`. A sheet that has every bag that you've accounted for gets no `sheet`. That a whole true trail has no queries, and that a wrong one has the right ones, is only tested.
-- Once a case is over, no key changes its tally. Counting it is only tested.
-
-You've accounted for the bags that you marked on a leg, and for its booked bags that aren't in the case file. Adding those up, working out Unexplained, finding the trail's end and pairing each marked leg with the one above it are only tested. It's also only tested that pressing f takes you to the leg that it picked, or gives the right message.
-
-**Where the proofs stop.** They start where a key reaches the game, and stop at the game's state. So they don't cover what's drawn or how a rule is worded, and they don't rule out a crash or a hang. Nor do they show that a page was drawn before your next key acted on it.
+The proofs start where a key reaches the game, and stop at the game's state. They don't cover Ctrl-C, what's drawn or how a rule is worded, and they don't rule out a crash or a hang.
 
 ## What's checked as the game runs
-- On every deal, a built-in detective plays the case with only the player's records. The case is thrown away unless it wins at its first search, with two hours to spare for a Trainee and one for an Agent, and unless the suitcase flies both in the first hour and in a later one. It's proved that no case that falls short of this gets through.
-- Every timetable is checked to be in order of departure, with no two in the same minute, and with each leg landing after it leaves.
+Before you get a case, a built-in detective plays it from the records that you can read. The case is thrown away unless the detective wins at its first search, with two hours to spare for a Trainee and one for an Agent. It's also thrown away unless the suitcase flies in the first hour, and again in a later one. Each timetable is checked to be in order.
 
 ## What's only tested
-- That the detective never guesses. It's compared with test/reader.stet, a second player that calls none of the game's handling rules, takes each habit from its wording, and keeps track of every way that the missing bags could have gone.
-- That dealing always comes up with a case. slow/every_case.stet deals all 29,997 that can be picked at random, and has both players win each, which takes about three minutes.
-- That the words match the rules. Each habit is tried against its wording, and each entry of the handbook is quoted beside examples of the game doing what it says. Its words on weight, haste and sheds are tried on every kind of bag, and a sheet's difference and room for strays are compared with what was aboard over whole weeks. So are the case file's "It went astray." and the handbook's words on a stray that rejoins its flight.
-- That the screen shows every fact that the detective uses, and highlights the order that's chosen.
-- That the clock, the sailing and the hours always show whole, for every level, ship and length of case number.
-- That when keys come one at a time, an hour is only spent on an order that's on the screen, with resizes and random keys. An order that's typed ahead spends its hour without being drawn. That a page comes back as it was, scrolled as far, after the question or a small window.
-- That the ending is on the screen for its second, and then lets go, with random bursts of keys, pauses and resizes.
-- That no bag's true legs from the start are queried, and that Unexplained is then just the unmarked bags aboard, over whole weeks. Other marks are compared with a model of the queries, and the notebook, the list and the sheet are drawn again with the closed sheets forged.
-- That with right marks, even ones that skip legs, f never passes over a leg that the bag really flew, over whole weeks. With any marks and any sheets open, it's compared with a model that goes by the bags that were aboard.
-- That the routes and the booked figures make sense, and that only the bags in the case file go astray, all before today.
-- The filters, the stars, the telling of the trail and the rest of the screen.
+These hold in the examples and the random trials that the tests make, but they aren't proved.
+- **Every case can be won without a guess.** The detective is compared with a second player, which knows the rules only from their wording. The screen shows every fact that the detective uses, and dealing always comes up with a case.
+- **The words match the rules.** That covers the habits, the handbook, the case file's promise that no other bag goes astray, and the figures on a sheet.
+- **The notes add up.** Unexplained, the queries, the trail's end and the tally are worked out correctly. A bag's true trail is never queried. `f` takes you to the leg that it chose, and if your marks are right, it never passes over a leg that the bag flew.
+- **The screen is right.** The highlighted order is the one that's carried out, and the ending really is on the screen for its second. A window under 80 by 24 is noticed, and in any other, nothing but a long case number is cut short. A page comes back as it was after q's question or a small window. The same goes for the filters, the stars, the rest of what's drawn, and the case that's worked above.
+
+## Running the checks
+These commands run the proofs and the tests:
+
+    stet prove --thorough
+    stet test --thorough --scripts
+
+One more check is too slow to run with them. It deals all 29,997 cases that the title screen can offer, and has both the detective and the second player win each one:
+
+    stet build slow/every_case.stet
+    tmp/every_case
+
+It takes six to eight minutes, depending on the machine. Build it as shown, because `stet run` doesn't optimize it, and takes more than twice as long.

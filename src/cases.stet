@@ -44,7 +44,7 @@ pub fn deal(level: Level, number: Size) -> Case {
   claim not result.game.is_found, result.game.reports.is_empty()
   claim result.game.hours_left == level.hours
 
-  // The rest is from NOTES.md, and doesn't rely on `is_fair`, `is_lively` or the levels' spare
+  // The rest is from README.md, and doesn't rely on `is_fair`, `is_lively` or the levels' spare
   // hours. The detective wins with one search, and with two hours, one or none to spare.
   claim if detective.play(result.game) returns ending {
     ending.is_found
